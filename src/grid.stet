@@ -1,0 +1,35 @@
+// The cloth's shape. Cells are numbered row by row, from 0 at the top left.
+import ./refusal { Refusal }
+
+pub const max_side = 256
+pub const max_cells = 16_384
+
+// In millimeters. A cell of thickness 0 is outside the blade.
+pub type Thickness = Int where 0 <= it <= 99
+pub type Side = Int where 1 <= it <= max_side
+
+pub type Grid { pub readonly width: Side, pub readonly thickness: List<Thickness> }
+
+pub fn Grid.new(rows: [List<Thickness>]) -> Grid {
+  first = rows.first() else fail Refusal.incomplete
+  if rows.any(row => row.size != first.size) { fail Refusal.ragged }
+  if first.is_empty() { fail Refusal.incomplete }
+
+  width = Side.of(first.size) else fail Refusal.too_big
+  if rows.size > max_side or width * rows.size > max_cells { fail Refusal.too_big }
+  Grid { width, thickness: rows.flat_map(row => row) }
+}
+
+pub fn Grid.size(self) -> Size { @thickness.size }
+
+pub fn Grid.height(self) -> Int { @size() / @width }
+
+pub fn Grid.has_cloth(self, cell: Int) -> Bool { @thickness[cell] > 0 }
+
+// Returns the cell at a position that a client gave.
+pub fn Grid.cloth_at(self, x: Int, y: Int) -> Size {
+  if not (0 <= x < @width and 0 <= y < @height()) { fail Refusal.no_cloth }
+  cell = y * @width + x
+  if not @has_cloth(cell) { fail Refusal.no_cloth }
+  cell
+}

@@ -1,0 +1,56 @@
+fn parse_text(text: Str) -> Layout { parse(text.split(';').map(line => "{line}")) }
+
+test "a layout's lines may come in any order" {
+  layout = parse_text("vent out 2 1;row 4 5 0;gel 600;;row 6 7 8;inlet in 0 0;sensor mid 1 1")
+  expect (layout.grid.width, layout.grid.height()) == (3, 2)
+  expect layout.grid.thickness == [4, 5, 0, 6, 7, 8]
+  expect layout.inlets == [Fitting { name: "in", cell: 0 }]
+  expect layout.vents == [Fitting { name: "out", cell: 5 }]
+  expect layout.sensors == [Fitting { name: "mid", cell: 4 }]
+  expect layout.gel_time == 600
+}
+
+expect parse_text("row 1;inlet a 0 0;vent b 0 0").gel_time == 14_400
+
+test "a bad layout is refused with its reason" {
+  for (extra, reason) in [
+    ("row 1 1", Refusal.ragged),
+    ("row 1 1 100", :bad_number),
+    ("row 1 1 -1", :bad_number),
+    ("gel 0", :bad_number),
+    ("gel 86401", :bad_number),
+    ("gel 5;gel 5", :duplicate),
+    ("sensor a 1 0", :duplicate),
+    ("sensor s 2 0", :no_cloth),
+    ("sensor s 3 0", :no_cloth),
+    ("sensor s 0 1", :no_cloth),
+    ("sensor s 0 9223372036854775807", :no_cloth),
+    ("sensor s! 0 0", :bad_name),
+    ("sensor s 0", :bad_line),
+    ("pump p 0 0", :bad_line),
+  ] {
+    expect refusal_of("row 1 1 0;inlet a 0 0;vent b 1 0;{extra}") == reason
+  }
+
+  expect refusal_of(each("", "row", "row 1;inlet a 0 0", "row 1;vent b 0 0")) == :incomplete
+}
+
+fn refusal_of(text: Str) -> Refusal? {
+  _ = parse_text(text) catch reason { return reason }
+  none
+}
+
+fn sheet(width: Size, height: Size) -> Text {
+  "row{" 1".repeat(width)};".repeat(height) + "inlet a 0 0;vent b 0 0"
+}
+
+test "a layout may be as large as the limits, and no larger" {
+  for (width, height) in [(256, 64), (64, 256)] { expect refusal_of(sheet(width, height)) is none }
+  for (width, height) in [(257, 1), (1, 257), (129, 128)] {
+    expect refusal_of(sheet(width, height)) == :too_big
+  }
+
+  sensors = List.filled_by(64, i => ";sensor s{i} 0 0").join("")
+  expect refusal_of(sheet(1, 1) + sensors) is none
+  expect refusal_of(sheet(1, 1) + sensors + ";sensor extra 0 0") == :too_big
+}

@@ -1,0 +1,17 @@
+// Why a request was refused. The client gets "err", the case's name and its message.
+pub table Refusal | message: Str {
+  unknown         | "there's no such command"
+  arguments       | "the command has the wrong number of arguments"
+  bad_name        | "a name is 1 to 32 letters, digits, dashes or underscores"
+  bad_number      | "a number is malformed or out of range"
+  too_long        | "the line or the layout is too long"
+  bad_line        | "a layout has only row, inlet, vent, sensor and gel lines"
+  ragged          | "every row must have the same number of cells"
+  too_big         | "the layout has too many cells, inlets, vents or sensors"
+  incomplete      | "a layout needs cloth, an inlet and a vent"
+  no_cloth        | "there's no cloth at that position"
+  duplicate       | "a name or the gel time is given twice"
+  exists          | "a mold already has that name"
+  no_mold         | "there's no such mold"
+  full            | "the server has no room"
+}

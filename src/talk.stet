@@ -1,0 +1,72 @@
+// Handles one connection: it reads each request, carries it out, and sends the reply.
+import net
+import shared_state
+import server/config
+import server/listener
+import ./layout
+import ./protocol { Request }
+import ./refusal { Refusal }
+import ./state { Shared }
+
+// The largest grid fits in these with room to spare.
+const max_line_size = 2_048
+const max_layout_lines = 1_024
+const max_layout_size = 128 << 10
+
+pub const options: listener.Options = listener.Options {
+  request_read_timeout: 60s,
+  shutdown_timeout: 4s,
+  memory_per_connection: 2 * max_layout_size,
+}
+
+pub fn handle_connection(edit connection: listener.Connection) {
+  loop {
+    connection.mark_idle()  // A shutdown doesn't wait for a connection that is between requests.
+    line = connection.read_line(max_line_size).utf8_lossy()
+    if line.is_blank() { continue }
+
+    layout_lines = if protocol.has_layout(line) { read_layout(edit connection) } else { [] }
+    reply = respond(protocol.parse(line), layout_lines) catch reason {
+      // The client may be speaking another protocol, so its later lines mustn't run as commands.
+      if reason is :unknown { return connection.send("{refusal_reply(reason)}\n") }
+      refusal_reply(reason)
+    }
+
+    connection.send("{reply}\n")
+  }
+}
+
+// Reads through the `end` line, and returns the lines before it.
+fn read_layout(edit connection: listener.Connection) -> List<Text> {
+  var lines = List<Text>(), size = 0
+  loop {
+    line = connection.read_line(max_line_size).utf8_lossy()
+    if line.trim() == "end" { return lines }
+
+    size += line.size
+    if size > max_layout_size or lines.size == max_layout_lines { fail listener.EndReason.too_long }
+    lines.push(line)
+  }
+}
+
+fn respond(request: Request, layout_lines: [Text]) -> Text {
+  match request {
+    :create(name) => {
+      plan = layout.parse(layout_lines)
+      if not config.has_memory_for_growth() { fail Refusal.full }
+      shared_state.change(Shared, (state, _) => state.create(name, plan))
+      "ok width={plan.grid.width} height={plan.grid.height()}"
+    }
+  }
+}
+
+fn refusal_reply(reason: Refusal) -> Text { "err {reason.name} {reason.message}" }
+
+// The listener calls this whenever a connection ends, unless handle_connection returned normally.
+pub fn send_goodbye(socket: net.Conn, reason: listener.EndReason) {
+  match reason {
+    :full => _ = Net.write(socket, "{refusal_reply(:full)}\n")
+    :too_long => _ = Net.write(socket, "{refusal_reply(:too_long)}\n")
+    :draining | :idle | :stopped(_) | :closed | :aborted => {}
+  }
+}
