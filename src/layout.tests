@@ -1,7 +1,7 @@
-fn parse_text(text: Str) -> Layout { parse(text.split(';').map(line => "{line}")) }
+import ./samples { layout_of, sheet }
 
 test "a layout's lines may come in any order" {
-  layout = parse_text("vent out 2 1;row 4 5 0;gel 600;;row 6 7 8;inlet in 0 0;sensor mid 1 1")
+  layout = layout_of("vent out 2 1;row 4 5 0;gel 600;;row 6 7 8;inlet in 0 0;sensor mid 1 1")
   expect (layout.grid.width, layout.grid.height()) == (3, 2)
   expect layout.grid.thickness == [4, 5, 0, 6, 7, 8]
   expect layout.inlets == [Fitting { name: "in", cell: 0 }]
@@ -10,7 +10,7 @@ test "a layout's lines may come in any order" {
   expect layout.gel_time == 600
 }
 
-expect parse_text("row 1;inlet a 0 0;vent b 0 0").gel_time == 14_400
+expect layout_of("row 1;inlet a 0 0;vent b 0 0").gel_time == 14_400
 
 test "a bad layout is refused with its reason" {
   for (extra, reason) in [
@@ -36,21 +36,24 @@ test "a bad layout is refused with its reason" {
 }
 
 fn refusal_of(text: Str) -> Refusal? {
-  _ = parse_text(text) catch reason { return reason }
+  _ = layout_of(text) catch reason { return reason }
   none
 }
 
-fn sheet(width: Size, height: Size) -> Text {
-  "row{" 1".repeat(width)};".repeat(height) + "inlet a 0 0;vent b 0 0"
+fn fitted_sheet(width: Size, height: Size) -> Text {
+  "{sheet(width, height)}inlet a 0 0;vent b 0 0"
 }
 
 test "a layout may be as large as the limits, and no larger" {
-  for (width, height) in [(256, 64), (64, 256)] { expect refusal_of(sheet(width, height)) is none }
+  for (width, height) in [(256, 64), (64, 256)] {
+    expect refusal_of(fitted_sheet(width, height)) is none
+  }
+
   for (width, height) in [(257, 1), (1, 257), (129, 128)] {
-    expect refusal_of(sheet(width, height)) == :too_big
+    expect refusal_of(fitted_sheet(width, height)) == :too_big
   }
 
   sensors = List.filled_by(64, i => ";sensor s{i} 0 0").join("")
-  expect refusal_of(sheet(1, 1) + sensors) is none
-  expect refusal_of(sheet(1, 1) + sensors + ";sensor extra 0 0") == :too_big
+  expect refusal_of(fitted_sheet(1, 1) + sensors) is none
+  expect refusal_of(fitted_sheet(1, 1) + sensors + ";sensor extra 0 0") == :too_big
 }
