@@ -33,3 +33,14 @@ pub fn Grid.cloth_at(self, x: Int, y: Int) -> Size {
   if not @has_cloth(cell) { fail Refusal.no_cloth }
   cell
 }
+
+pub fn Grid.position(self, cell: Int) -> (Int, Int) { (cell % @width, cell / @width) }
+
+// Visits the cells that share a side with this one. Nothing flows across a corner.
+pub fn Grid.each_neighbor(self, cell: Size, visit: fn(Size)) {
+  x = cell % @width
+  if cell >= @width { visit(cell - @width) }
+  if x > 0 { visit(cell - 1) }
+  if x + 1 < @width { visit(cell + 1) }
+  if cell + @width < @size() { visit(cell + @width) }
+}
