@@ -1,0 +1,68 @@
+import ./resin { hose_capacity }
+import ./samples { layout_of }
+
+// A strip of five cells under vacuum, whose vent is at cell 4 and whose inlet's hose is full.
+fn pumped_strip() -> (Grid, Resin, Air) {
+  layout = layout_of("row 1 1 1 1 1;inlet in 0 0;vent out 4 0")
+  var resin = Resin(layout), air = Air(layout.grid, resin)
+  resin.draw(0, 0, hose_capacity)
+  expect air.highest_pressure() == atmosphere
+
+  run(edit air, 120, [4])
+  expect air.highest_pressure() == full_vacuum
+  (layout.grid, resin, air)
+}
+
+fn run(edit air: Air, seconds: Int, pumped_cells: [Size]) {
+  for _ in 0..seconds { air.exchange(pumped_cells) }
+}
+
+test "leaks weaken the vacuum, and spoil it once the pump is shut off" {
+  var (_, _, air) = pumped_strip()
+  air.set_leak(1, 100)
+  air.set_leak(2, 200)
+  run(edit air, 120, [4])
+  expect air.pressure_at(0) == 11_500
+
+  run(edit air, 60, [])
+  expect air.pressure_at(0) == 11_800
+
+  air.set_leak(2, 20_000)
+  run(edit air, 600, each([], [4]))
+  expect air.pressure_at(0) == atmosphere
+
+  air.set_leak(2, none)
+  run(edit air, 120, [4])
+  expect air.pressure_at(0) == 10_500
+}
+
+test "a pocket that resin cuts off is out of the pump's reach" {
+  var (grid, resin, air) = pumped_strip()
+  resin.draw(0, 2, 100_000)
+  air.make_way(grid, resin)
+  expect air.cut_off_from([4]).map(pocket => pocket.cells) == [[0, 1]]
+  expect air.cut_off_from([2]).size == 2
+  expect air.pressure_at(2) is none
+
+  // The wetted cell squeezed 550 mL of air into 450.
+  expect air.pressure_at(0) == 12_222 and air.pressure_at(4) == 12_222
+
+  run(edit air, 120, [4])
+  expect air.pressure_at(0) == 12_222 and air.pressure_at(4) == full_vacuum
+}
+
+test "halving a sealed pocket doubles its pressure" {
+  var (grid, resin, air) = pumped_strip()
+  for cell in 0..5 { resin.draw(0, cell, 55_000) }
+  air.make_way(grid, resin)
+  expect air.highest_pressure() == 2 * full_vacuum
+}
+
+test "resin plugs a leak that it covers" {
+  var (grid, resin, air) = pumped_strip()
+  air.set_leak(0, 5_000)
+  resin.draw(0, 0, 100_000)
+  air.make_way(grid, resin)
+  run(edit air, 120, [4])
+  expect air.highest_pressure() == full_vacuum
+}
