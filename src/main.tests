@@ -2,6 +2,7 @@
 // race can be repeated.
 import tasks
 import server/scenarios { checkpoint, close, send_sigterm, write_bytes }
+import ./reports { Report }
 
 with scenarios
 
@@ -82,5 +83,66 @@ test "a shutdown doesn't wait for an idle client" {
     send_sigterm()
     expect since.exit_codes() == [0]
     expect checkpoint().at - since.at < 1000
+  })
+}
+
+// Returns the value of a field in a mold's status.
+fn status_field(mold: Str, key: Str) -> Text {
+  reply = send("poller", "status {mold}")
+  reply.words().filter_map(word => word.strip_prefix("{key}=")).first() else panic("no such field")
+}
+
+test "a leak is reported, fails the test, and is patched" {
+  with_server(() => {
+    for request in ["create blade\n{strip}", "leak blade 4 0 250", "test blade"] {
+      expect outcome("a", request) == "ok"
+    }
+
+    expect send("b", "leaks blade") == "ok 1\nx=4 y=0 rate=250 state=leaking"
+    expect outcome("b", "test blade") == "testing"
+    expect send("a", "step blade 420")
+      .starts_with("ok time=420 test=failed loss=2500 pressure=12500")
+
+    for request in ["patch blade 4 0", "test blade", "step blade 420"] {
+      expect outcome("a", request) == "ok"
+    }
+
+    expect send("b", "leaks blade") == "ok 0"
+    expect status_field("blade", "test") == "passed"
+  })
+}
+
+test "a refused command is told why, and changes nothing" {
+  with_server(() => {
+    expect outcome("a", "create blade\n{strip}") == "ok"
+    before = Report.all.map(report => send("a", "{report.name} blade"))
+    for (request, reason) in [
+      ("status", "arguments"),
+      ("step blade", "arguments"),
+      ("status other", "no_mold"),
+      ("step other 1", "no_mold"),
+      ("test other", "no_mold"),
+      ("step blade 0", "bad_number"),
+      ("step blade 86401", "bad_number"),
+      ("step blade 99999999999999999999", "bad_number"),
+      ("leak blade 0 0 0", "bad_number"),
+      ("leak blade 0 0 20001", "bad_number"),
+      ("leak blade 6 0 5", "no_cloth"),
+      ("patch blade 0 1", "no_cloth"),
+    ] {
+      expect outcome("a", request) == reason
+    }
+
+    expect Report.all.map(report => send("a", "{report.name} blade")) == before
+  })
+}
+
+test "when clients step a mold at once, every second counts" {
+  with_server(() => {
+    expect outcome("a", "create blade\n{strip}") == "ok"
+    outcomes =
+      simulate(only: [], () => tasks.map_index(3, i => outcome("client-{i}", "step blade 3000")))
+    expect outcomes == ["ok", "ok", "ok"]
+    expect status_field("blade", "time") == "9000"
   })
 }

@@ -1,8 +1,18 @@
 // Parses a line into a request. README.md lists the commands.
+import ./air { LeakRate }
 import ./refusal { Refusal }
-import ./words { Name, parse_name }
+import ./reports { Report }
+import ./words { Name, parse_name, parse_number }
 
-pub type Request = create(mold: Name)
+pub type StepSeconds = Int where 1 <= it <= 86_400
+
+pub type Request =
+  | create(mold: Name)
+  | operate(mold: Name, operation: Operation)
+  | step(mold: Name, seconds: StepSeconds)
+  | report(mold: Name, report: Report)
+
+pub type Operation = start_leak_test | set_leak(x: Int, y: Int, leak_rate: LeakRate?)
 
 // Whether a layout follows this line. That's so even if the line is refused.
 pub fn has_layout(line: Str) -> Bool { line.words().first() == "create" }
@@ -10,7 +20,21 @@ pub fn has_layout(line: Str) -> Bool { line.words().first() == "create" }
 pub fn parse(line: Str) -> Request {
   match line.words().list() {
     ["create", mold] => :create(parse_name(mold))
-    ["create", ..] => fail Refusal.arguments
+    ["test", mold] => :operate(parse_name(mold), :start_leak_test)
+    ["leak", mold, x, y, rate] => {
+      leak_rate = LeakRate.of(parse_number(rate)) else fail Refusal.bad_number
+      :operate(parse_name(mold), :set_leak(parse_number(x), parse_number(y), leak_rate))
+    }
+    ["patch", mold, x, y] =>
+      :operate(parse_name(mold), :set_leak(parse_number(x), parse_number(y), none))
+    ["step", mold, seconds] =>
+      :step(parse_name(mold), StepSeconds.of(parse_number(seconds)) else fail Refusal.bad_number)
+    [word, mold] if Report.from_name(word) is some(report) => :report(parse_name(mold), report)
+    [word, ..] if is_command(word) => fail Refusal.arguments
     else => fail Refusal.unknown
   }
+}
+
+fn is_command(word: Str) -> Bool {
+  word is "create" | "test" | "leak" | "patch" | "step" or Report.from_name(word) is not none
 }

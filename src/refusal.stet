@@ -13,5 +13,7 @@ pub table Refusal | message: Str {
   duplicate       | "a name or the gel time is given twice"
   exists          | "a mold already has that name"
   no_mold         | "there's no such mold"
+  testing         | "a leak test is already running"
+  stopping        | "the server is shutting down"
   full            | "the server has no room"
 }

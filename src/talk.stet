@@ -3,9 +3,12 @@ import net
 import shared_state
 import server/config
 import server/listener
+import ./clock
 import ./layout
-import ./protocol { Request }
+import ./mold { Mold }
+import ./protocol { Operation, Request }
 import ./refusal { Refusal }
+import ./reports { Report }
 import ./state { Shared }
 
 // The largest grid fits in these with room to spare.
@@ -54,10 +57,30 @@ fn respond(request: Request, layout_lines: [Text]) -> Text {
     :create(name) => {
       plan = layout.parse(layout_lines)
       if not config.has_memory_for_growth() { fail Refusal.full }
-      shared_state.change(Shared, (state, _) => state.create(name, plan))
+      shared_state.change(Shared, (state, _) => state.create(name, Mold(plan)))
       "ok width={plan.grid.width} height={plan.grid.height()}"
     }
+    :operate(name, operation) => {
+      shared_state.change(Shared, (state, _) => operate(edit state.mold_to_edit(name), operation))
+      "ok"
+    }
+    :step(name, seconds) => {
+      clock.step(name, seconds)
+      read_report(name, :status)
+    }
+    :report(name, report) => read_report(name, report)
   }
+}
+
+fn operate(edit mold: Mold, operation: Operation) {
+  match operation {
+    :start_leak_test => mold.start_leak_test()
+    :set_leak(x, y, leak_rate) => mold.set_leak(x, y, leak_rate)
+  }
+}
+
+fn read_report(name: Str, report: Report) -> Text {
+  shared_state.read(Shared, state => reports.write(state.mold(name), report))
 }
 
 fn refusal_reply(reason: Refusal) -> Text { "err {reason.name} {reason.message}" }
