@@ -129,6 +129,8 @@ test "a refused command is told why, and changes nothing" {
       ("leak blade 0 0 20001", "bad_number"),
       ("leak blade 6 0 5", "no_cloth"),
       ("patch blade 0 1", "no_cloth"),
+      ("open blade root", "untested"),
+      ("close blade probe", "no_valve"),
     ] {
       expect outcome("a", request) == reason
     }

@@ -1,5 +1,6 @@
 // One mold, and the rules for operating it. Nothing here waits or reads a clock.
 import ./air { Air, LeakRate }
+import ./flow { Fluidity }
 import ./layout { Layout }
 import ./leak_test { LeakTest }
 import ./refusal { Refusal }
@@ -9,43 +10,115 @@ pub type Mold {
   pub readonly layout: Frozen<Layout>,
   pub readonly time: Int = 0,  // Simulated seconds since the mold was created.
   pub readonly leak_test: LeakTest = :untested,
+  pub readonly resin_age: Size? = none,  // The resin is mixed when the first inlet opens.
+  pub readonly inlet_is_open: List<Bool>,
+  pub readonly vent_is_open: List<Bool>,
   pub readonly resin: Resin,
   pub readonly air: Air,
 }
+  // No inlet is open, and not a drop has been drawn, unless the leak test has passed.
+  claim if @resin_age is not none { @leak_test is :passed(_) }
+  claim if @resin_age is none {
+    @resin.drawn == 0 and every is_open in @inlet_is_open { not is_open }
+  }
 
 pub fn Mold.new(take layout: Layout) -> Mold {
   resin = Resin(layout)
-  Mold { air: Air(layout.grid, resin), resin, layout: Frozen.of(layout) }
+  Mold {
+    inlet_is_open: List.filled(layout.inlets.size, false),
+    vent_is_open: List.filled(layout.vents.size, true),
+    air: Air(layout.grid, resin),
+    resin,
+    layout: Frozen.of(layout),
+  }
 }
 
-pub fn Mold.open_vent_cells(self) -> List<Size> { @layout.vents.map(vent => vent.cell) }
+pub fn Mold.has_set(self) -> Bool { @resin_age is some(age) and age >= @layout.gel_time }
+
+pub fn Mold.fluidity(self) -> Fluidity? { flow.fluidity(try @resin_age, @layout.gel_time) }
+
+pub fn Mold.open_vent_cells(self) -> List<Size> {
+  var cells = List<Size>()
+  for index, vent in @layout.vents {
+    if @vent_is_open[index] { cells.push(vent.cell) }
+  }
+
+  cells
+}
 
 // ## What an operator does
 
 pub fn Mold.start_leak_test(edit self) {
+  if @resin_age is not none { fail Refusal.mixed }
   if @leak_test is :running(_) { fail Refusal.testing }
   @leak_test = :running(0)
 }
 
-// Punctures the bag, or with no rate, patches it. A test says nothing about a bag that has changed.
+// Punctures the bag, or with no rate, patches it. A test says nothing about a bag that has changed,
+// so a mold that hasn't begun its infusion needs a new one.
 pub fn Mold.set_leak(edit self, x: Int, y: Int, leak_rate: LeakRate?) {
   cell = @layout.grid.cloth_at(x, y)
+  if @has_set() { fail Refusal.set }
   if @air.leaks.get(cell) == leak_rate { return }
 
   @air.set_leak(cell, leak_rate)
-  @leak_test = :untested
+  if @resin_age is none { @leak_test = :untested }
+}
+
+pub fn Mold.set_valve(edit self, name: Str, is_open: Bool) {
+  if @has_set() { fail Refusal.set }
+  if @layout.inlets.find_where(inlet => inlet.name == name) is some(inlet) {
+    if is_open and @leak_test is not :passed(_) { fail Refusal.untested }
+    @set_inlet(inlet, is_open)
+  } else {
+    vent = @layout.vents.find_where(each => each.name == name) else fail Refusal.no_valve
+    @vent_is_open[vent] = is_open
+  }
+}
+
+fn Mold.set_inlet(edit self, inlet: Int, is_open: Bool) {
+  proved require if is_open { @leak_test is :passed(_) }
+
+  if is_open and @resin_age is none { @resin_age = 0 }
+  @inlet_is_open[inlet] = is_open
 }
 
 // ## The passing of time
 
-// Simulates one second.
+// Simulates one second. Once the resin has set, only the clock moves.
 pub fn Mold.tick(edit self) {
+  claim if old @has_set() { identical(@resin, old @resin) }
+
   @time += 1
+  if @has_set() { return }
+
   pumped_cells = if @leak_test.is_holding() { [] } else { @open_vent_cells() }
   @air.exchange(pumped_cells)
+  @advance_leak_test()
+  @move_resin()
+}
 
-  if @leak_test is :running(seconds) {
-    pressure = @air.highest_pressure() else panic("a test is only run on dry cloth")
-    @leak_test = leak_test.after_second(seconds, pressure)
+fn Mold.advance_leak_test(edit self) {
+  :running(seconds) = @leak_test else return
+  pressure = @air.highest_pressure() else panic("a test is only run on dry cloth")
+  @leak_test = leak_test.after_second(seconds, pressure)
+}
+
+fn Mold.move_resin(edit self) {
+  // Resin is drawn only through an open inlet.
+  claim if not @inlet_is_open.has(true) { @resin.drawn == old @resin.drawn }
+
+  age = @resin_age else return
+  fluidity = flow.fluidity(age, @layout.gel_time)
+  for index, inlet in @layout.inlets {
+    if @inlet_is_open[index] { flow.feed(edit @resin, @air, index, inlet.cell, fluidity) }
   }
+
+  flow.spread(edit @resin, @air, @layout, fluidity)
+  for index, vent in @layout.vents {
+    if @vent_is_open[index] { flow.drain(edit @resin, index, vent.cell, fluidity) }
+  }
+
+  @air.make_way(@layout.grid, @resin)
+  @resin_age = age + 1
 }

@@ -57,3 +57,112 @@ test "a puncture voids a test, even in its last second, and patching sound film 
   mold.tick()
   expect mold.leak_test == :untested
 }
+
+// Tests the mold and opens an inlet.
+fn infusing(take mold: Mold, inlet: Str) -> Mold {
+  mold.run_leak_test()
+  mold.set_valve(inlet, true)
+  mold
+}
+
+fn Mold.seconds_until_wet(edit self, x: Int, y: Int) -> Int {
+  start = @time
+  while not @resin.is_wet(@layout.grid.cloth_at(x, y)) {
+    expect not @has_set()
+    @tick()
+  }
+
+  @time - start
+}
+
+test "an inlet won't open before, during or after a failed leak test" {
+  var mold = plank()
+  expect mold.set_valve("root", true) fails :untested
+
+  mold.set_leak(5, 0, 500)
+  mold.start_leak_test()
+  mold.run(419)
+  expect mold.set_valve("root", true) fails :untested
+
+  mold.run(100)
+  expect mold.set_valve("mid", true) fails :untested
+  expect mold.resin.drawn == 0
+
+  mold.set_leak(5, 0, none)
+  expect mold.set_valve("root", true) fails :untested
+
+  mold.run_leak_test()
+  mold.set_valve("root", true)
+  mold.tick()
+  expect mold.resin.drawn > 0
+  expect mold.start_leak_test() fails :mixed
+}
+
+test "the leak test fails if the vents were never open" {
+  var mold = plank()
+  mold.set_valve("tip", false)
+  mold.run_leak_test()
+  expect mold.leak_test == :failed(90_000)
+}
+
+fn strip(thickness: Int = 4, gel_time: Int = 86_400) -> Mold {
+  Mold(layout_of("{sheet(24, 1, thickness)}inlet in 0 0;vent out 23 0;gel {gel_time}"))
+}
+
+test "as Darcy's law says, twice the distance takes about four times as long" {
+  var mold = infusing(strip(), "in")
+  _ = mold.seconds_until_wet(0, 0)
+  near = mold.seconds_until_wet(10, 0)
+  far = near + mold.seconds_until_wet(20, 0)
+  expect 36 * near <= 10 * far <= 40 * near
+}
+
+test "thick cloth, aging resin and a leak each slow the front" {
+  var plain = infusing(strip(), "in"), thick = infusing(strip(thickness: 21), "in")
+  var aging = infusing(strip(gel_time: 3_000), "in"), leaking = copy plain
+  leaking.set_leak(22, 0, 5_000)
+
+  usual = plain.seconds_until_wet(12, 0)
+  expect thick.seconds_until_wet(12, 0) > usual
+  expect aging.seconds_until_wet(12, 0) > usual
+  expect leaking.seconds_until_wet(12, 0) > usual
+}
+
+test "resin favors no direction" {
+  var mold = infusing(Mold(layout_of("{sheet(9, 9)}inlet in 4 4;vent out 4 4")), "in")
+  mold.run(300)
+  expect mold.resin.is_wet(4 * 9 + 2)
+  for x in 0..9 {
+    for y in 0..9 {
+      amount = mold.resin.cloth[y * 9 + x]
+      expect amount == mold.resin.cloth[y * 9 + 8 - x] and amount == mold.resin.cloth[x * 9 + y]
+    }
+  }
+}
+
+test "resin that passes an open vent ends in its trap, and closed valves pass nothing" {
+  var mold = infusing(strip(), "in")
+  _ = mold.seconds_until_wet(23, 0)
+  mold.run(2_000)
+  expect mold.resin.traps[0] > 0
+
+  for valve in ["in", "out"] { mold.set_valve(valve, false) }
+  before = mold.resin
+  mold.run(100)
+  expect (mold.resin.drawn, mold.resin.traps) == (before.drawn, before.traps)
+}
+
+test "the resin ages from the first opening, and once it has set nothing can be changed" {
+  var mold = infusing(strip(gel_time: 100), "in")
+  mold.run(50)
+  for is_open in [false, true] { mold.set_valve("in", is_open) }
+  mold.run(49)
+  expect not mold.has_set()
+
+  mold.tick()
+  before = mold.resin
+  mold.run(10)
+  expect mold.has_set() and mold.resin == before
+  expect mold.set_valve("in", false) fails :set
+  expect mold.set_leak(0, 0, 5) fails :set
+}

@@ -12,7 +12,10 @@ pub type Request =
   | step(mold: Name, seconds: StepSeconds)
   | report(mold: Name, report: Report)
 
-pub type Operation = start_leak_test | set_leak(x: Int, y: Int, leak_rate: LeakRate?)
+pub type Operation =
+  | start_leak_test
+  | set_leak(x: Int, y: Int, leak_rate: LeakRate?)
+  | set_valve(valve: Name, is_open: Bool)
 
 // Whether a layout follows this line. That's so even if the line is refused.
 pub fn has_layout(line: Str) -> Bool { line.words().first() == "create" }
@@ -27,6 +30,8 @@ pub fn parse(line: Str) -> Request {
     }
     ["patch", mold, x, y] =>
       :operate(parse_name(mold), :set_leak(parse_number(x), parse_number(y), none))
+    ["open", mold, valve] => :operate(parse_name(mold), :set_valve(parse_name(valve), true))
+    ["close", mold, valve] => :operate(parse_name(mold), :set_valve(parse_name(valve), false))
     ["step", mold, seconds] =>
       :step(parse_name(mold), StepSeconds.of(parse_number(seconds)) else fail Refusal.bad_number)
     [word, mold] if Report.from_name(word) is some(report) => :report(parse_name(mold), report)
@@ -36,5 +41,6 @@ pub fn parse(line: Str) -> Request {
 }
 
 fn is_command(word: Str) -> Bool {
-  word is "create" | "test" | "leak" | "patch" | "step" or Report.from_name(word) is not none
+  word is "create" | "test" | "leak" | "patch" | "open" | "close" | "step"
+    or Report.from_name(word) is not none
 }

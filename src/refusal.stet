@@ -13,6 +13,10 @@ pub table Refusal | message: Str {
   duplicate       | "a name or the gel time is given twice"
   exists          | "a mold already has that name"
   no_mold         | "there's no such mold"
+  no_valve        | "the mold has no such inlet or vent"
+  untested        | "no inlet opens until the leak test has passed"
+  mixed           | "the leak test can't be run once an inlet has opened"
+  set             | "the resin has set"
   testing         | "a leak test is already running"
   stopping        | "the server is shutting down"
   full            | "the server has no room"
