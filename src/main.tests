@@ -101,7 +101,7 @@ test "a leak is reported, fails the test, and is patched" {
     expect send("b", "leaks blade") == "ok 1\nx=4 y=0 rate=250 state=leaking"
     expect outcome("b", "test blade") == "testing"
     expect send("a", "step blade 420")
-      .starts_with("ok time=420 test=failed loss=2500 pressure=12500")
+      .starts_with("ok time=420 phase=dry test=failed loss=2500 pressure=12500")
 
     for request in ["patch blade 4 0", "test blade", "step blade 420"] {
       expect outcome("a", request) == "ok"

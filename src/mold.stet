@@ -1,5 +1,5 @@
 // One mold, and the rules for operating it. Nothing here waits or reads a clock.
-import ./air { Air, LeakRate }
+import ./air { Air, LeakRate, Pocket }
 import ./flow { Fluidity }
 import ./layout { Layout }
 import ./leak_test { LeakTest }
@@ -13,6 +13,7 @@ pub type Mold {
   pub readonly resin_age: Size? = none,  // The resin is mixed when the first inlet opens.
   pub readonly inlet_is_open: List<Bool>,
   pub readonly vent_is_open: List<Bool>,
+  pub readonly arrivals: List<Int?>,  // When resin reached each sensor.
   pub readonly resin: Resin,
   pub readonly air: Air,
 }
@@ -27,6 +28,7 @@ pub fn Mold.new(take layout: Layout) -> Mold {
   Mold {
     inlet_is_open: List.filled(layout.inlets.size, false),
     vent_is_open: List.filled(layout.vents.size, true),
+    arrivals: List.filled(layout.sensors.size, none),
     air: Air(layout.grid, resin),
     resin,
     layout: Frozen.of(layout),
@@ -41,6 +43,25 @@ pub fn Mold.open_vent_cells(self) -> List<Size> {
   var cells = List<Size>()
   for index, vent in @layout.vents {
     if @vent_is_open[index] { cells.push(vent.cell) }
+  }
+
+  cells
+}
+
+// The dry regions that are cut off from every open vent.
+pub fn Mold.islands(self) -> List<Pocket> { @air.cut_off_from(@open_vent_cells()) }
+
+// The wet cells that touch dry cloth.
+pub fn Mold.front(self) -> List<Size> {
+  var cells = List<Size>()
+  for cell in 0..@layout.grid.size() {
+    if not @resin.is_wet(cell) { continue }
+    var touches_dry = false
+    @layout.grid.each_neighbor(cell, neighbor => {
+      if @resin.is_dry(neighbor) { touches_dry = true }
+    })
+
+    if touches_dry { cells.push(cell) }
   }
 
   cells
@@ -96,6 +117,7 @@ pub fn Mold.tick(edit self) {
   @air.exchange(pumped_cells)
   @advance_leak_test()
   @move_resin()
+  @record_arrivals()
 }
 
 fn Mold.advance_leak_test(edit self) {
@@ -121,4 +143,10 @@ fn Mold.move_resin(edit self) {
 
   @air.make_way(@layout.grid, @resin)
   @resin_age = age + 1
+}
+
+fn Mold.record_arrivals(edit self) {
+  for index, sensor in @layout.sensors {
+    if @arrivals[index] is none and @resin.is_wet(sensor.cell) { @arrivals[index] = @time }
+  }
 }

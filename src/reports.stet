@@ -1,13 +1,21 @@
 // The replies to what callers poll. README.md describes each one.
+import ./flow
+import ./layout { Fitting }
 import ./leak_test { LeakTest }
 import ./mold { Mold }
 
-pub type Report = status | leaks
+pub type Report = status | front | map | islands | leaks | resin | valves | sensors
 
 pub fn write(mold: Mold, report: Report) -> Text {
   match report {
     :status => status(mold)
+    :front => listing(mold.front().map(cell => position(mold, cell)))
+    :map => listing(picture(mold))
+    :islands => listing(islands(mold))
     :leaks => listing(leaks(mold))
+    :resin => resin_used(mold)
+    :valves => listing(valves(mold))
+    :sensors => listing(sensors(mold))
   }
 }
 
@@ -27,7 +35,15 @@ fn position(mold: Mold, cell: Int) -> Text {
 }
 
 fn status(mold: Mold) -> Text {
-  "ok time={mold.time} {test_fields(mold.leak_test)} pressure={or_dash(mold.air.highest_pressure())}"
+  cloth_cells = mold.layout.grid.thickness.count(thickness => thickness > 0)
+  dry_cells = mold.air.pockets.sum(pocket => pocket.cells.size)
+  "ok time={mold.time} phase={phase(mold)} {test_fields(mold.leak_test)}"
+    + " pressure={or_dash(mold.air.highest_pressure())}"
+    + " wet={cloth_cells - dry_cells} dry={dry_cells} islands={mold.islands().size}"
+}
+
+fn phase(mold: Mold) -> Str {
+  if mold.resin_age is none { "dry" } else if mold.has_set() { "set" } else { "infusing" }
 }
 
 fn test_fields(leak_test: LeakTest) -> Text {
@@ -44,4 +60,80 @@ fn leaks(mold: Mold) -> List<Text> {
     state = if mold.resin.is_wet(cell) { "plugged" } else { "leaking" }
     "{position(mold, cell)} rate={rate} state={state}"
   })
+}
+
+fn picture(mold: Mold) -> List<Text> {
+  grid = mold.layout.grid
+  var marks: List<Str> = List.filled_by(grid.size(), cell => {
+    if not grid.has_cloth(cell) { "_" } else if mold.resin.is_wet(cell) { "#" } else { "." }
+  })
+
+  for island in mold.islands() {
+    for cell in island.cells { marks[cell] = "!" }
+  }
+
+  marks.chunks(grid.width).map(row => row.join(""))
+}
+
+// An island's position is that of its first cell, and the other four numbers bound it.
+fn islands(mold: Mold) -> List<Text> {
+  mold.islands().map(island => {
+    var (left, top) = mold.layout.grid.position(island.cells[0]), right = left, bottom = top
+    for cell in island.cells {
+      (x, y) = mold.layout.grid.position(cell)
+      left = min(left, x)
+      right = max(right, x)
+      bottom = max(bottom, y)
+    }
+
+    "{position(mold, island.cells[0])} cells={island.cells.size} pressure={island.pressure()}"
+      + " left={left} top={top} right={right} bottom={bottom}"
+  })
+}
+
+fn resin_used(mold: Mold) -> Text {
+  resin = mold.resin
+  hoses = resin.inlet_hoses.sum() + resin.vent_hoses.sum()
+  viscosity = if mold.fluidity() is some(fluidity) { flow.viscosity(fluidity) } else { none }
+  "ok drawn={resin.drawn} cloth={resin.cloth.sum()} hoses={hoses} traps={resin.traps.sum()}"
+    + " age={or_dash(mold.resin_age)} viscosity={or_dash(viscosity)}"
+}
+
+fn valves(mold: Mold) -> List<Text> {
+  var lines = List<Text>()
+  for index, inlet in mold.layout.inlets {
+    lines.push(
+      "{fitting_fields(mold, inlet)} kind=inlet {valve_field(mold.inlet_is_open[index])}"
+        + " hose={mold.resin.inlet_hoses[index]}"
+    )
+  }
+
+  for index, vent in mold.layout.vents {
+    lines.push(
+      "{fitting_fields(mold, vent)} kind=vent {valve_field(mold.vent_is_open[index])}"
+        + " hose={mold.resin.vent_hoses[index]} trap={mold.resin.traps[index]}"
+    )
+  }
+
+  lines
+}
+
+fn valve_field(is_open: Bool) -> Str {
+  if is_open { "valve=open" } else { "valve=closed" }
+}
+
+fn sensors(mold: Mold) -> List<Text> {
+  var lines = List<Text>()
+  for index, sensor in mold.layout.sensors {
+    pressure = flow.pressure(mold.resin, mold.air, sensor.cell)
+    arrived = or_dash(mold.arrivals[index])
+    lines.push("{fitting_fields(mold, sensor)} pressure={pressure} arrived={arrived}")
+  }
+
+  lines
+}
+
+fn fitting_fields(mold: Mold, fitting: Fitting) -> Text {
+  cloth = if mold.resin.is_wet(fitting.cell) { "wet" } else { "dry" }
+  "name={fitting.name} {position(mold, fitting.cell)} cloth={cloth}"
 }
