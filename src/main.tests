@@ -101,7 +101,7 @@ test "a leak is reported, fails the test, and is patched" {
     expect send("b", "leaks blade") == "ok 1\nx=4 y=0 rate=250 state=leaking"
     expect outcome("b", "test blade") == "testing"
     expect send("a", "step blade 420")
-      .starts_with("ok time=420 phase=dry test=failed loss=2500 pressure=12500")
+      .starts_with("ok time=420 mode=manual phase=dry test=failed loss=2500 pressure=12500")
 
     for request in ["patch blade 4 0", "test blade", "step blade 420"] {
       expect outcome("a", request) == "ok"
@@ -146,5 +146,43 @@ test "when clients step a mold at once, every second counts" {
       simulate(only: [], () => tasks.map_index(3, i => outcome("client-{i}", "step blade 3000")))
     expect outcomes == ["ok", "ok", "ok"]
     expect status_field("blade", "time") == "9000"
+  })
+}
+
+test "automatic control keeps the valves until it's switched off" {
+  with_server(() => {
+    for request in ["create blade\n{strip}", "auto blade", "step blade 421"] {
+      expect outcome("a", request) == "ok"
+    }
+
+    expect status_field("blade", "mode") == "auto" and status_field("blade", "phase") == "infusing"
+    expect outcome("b", "open blade mid") == "automatic"
+
+    for request in ["manual blade", "open blade mid", "close blade root"] {
+      expect outcome("b", request) == "ok"
+    }
+
+    expect send("a", "valves blade").lines()[1..3] == [
+      "name=root x=0 y=0 cloth=dry kind=inlet valve=closed hose=100000",
+      "name=mid x=3 y=0 cloth=dry kind=inlet valve=open hose=0",
+    ]
+  })
+}
+
+test "when a puncture races an opening, the inlet opens only if it came first" {
+  with_server(() => {
+    for request in ["create blade\n{strip}", "test blade", "step blade 420"] {
+      expect outcome("a", request) == "ok"
+    }
+
+    (opening, _) = simulate(
+      only: [],
+      () => tasks.all(
+        () => outcome("opener", "open blade root"),
+        () => outcome("puncturer", "leak blade 1 0 9000"),
+      ),
+    )
+    seen = "{opening} {status_field("blade", "test")} {status_field("blade", "phase")}"
+    expect seen == "ok passed infusing" or seen == "untested untested dry"
   })
 }

@@ -1,14 +1,18 @@
 // One mold, and the rules for operating it. Nothing here waits or reads a clock.
 import ./air { Air, LeakRate, Pocket }
+import ./control
 import ./flow { Fluidity }
 import ./layout { Layout }
 import ./leak_test { LeakTest }
 import ./refusal { Refusal }
 import ./resin { Resin }
 
+pub type Mode = manual | auto
+
 pub type Mold {
   pub readonly layout: Frozen<Layout>,
   pub readonly time: Int = 0,  // Simulated seconds since the mold was created.
+  pub readonly mode: Mode = :manual,
   pub readonly leak_test: LeakTest = :untested,
   pub readonly resin_age: Size? = none,  // The resin is mixed when the first inlet opens.
   pub readonly inlet_is_open: List<Bool>,
@@ -36,6 +40,8 @@ pub fn Mold.new(take layout: Layout) -> Mold {
 }
 
 pub fn Mold.has_set(self) -> Bool { @resin_age is some(age) and age >= @layout.gel_time }
+
+pub fn Mold.is_all_wet(self) -> Bool { @air.pockets.is_empty() }
 
 pub fn Mold.fluidity(self) -> Fluidity? { flow.fluidity(try @resin_age, @layout.gel_time) }
 
@@ -69,6 +75,8 @@ pub fn Mold.front(self) -> List<Size> {
 
 // ## What an operator does
 
+pub fn Mold.set_mode(edit self, mode: Mode) { @mode = mode }
+
 pub fn Mold.start_leak_test(edit self) {
   if @resin_age is not none { fail Refusal.mixed }
   if @leak_test is :running(_) { fail Refusal.testing }
@@ -88,6 +96,7 @@ pub fn Mold.set_leak(edit self, x: Int, y: Int, leak_rate: LeakRate?) {
 
 pub fn Mold.set_valve(edit self, name: Str, is_open: Bool) {
   if @has_set() { fail Refusal.set }
+  if @mode is :auto { fail Refusal.automatic }
   if @layout.inlets.find_where(inlet => inlet.name == name) is some(inlet) {
     if is_open and @leak_test is not :passed(_) { fail Refusal.untested }
     @set_inlet(inlet, is_open)
@@ -110,14 +119,53 @@ fn Mold.set_inlet(edit self, inlet: Int, is_open: Bool) {
 pub fn Mold.tick(edit self) {
   claim if old @has_set() { identical(@resin, old @resin) }
 
+  // Only automatic control opens an inlet, and a later one only if its cloth was already full.
+  claim @inlet_is_open.size == old @inlet_is_open.size
+  claim every inlet in 0..@inlet_is_open.size {
+    if @inlet_is_open[inlet] and not (old @inlet_is_open)[inlet] {
+      @mode is :auto and (inlet == 0 or was_reached(old self, inlet))
+    }
+  }
+
+  // And it never leaves such an inlet closed while there's still cloth to wet.
+  claim if old (@mode is :auto
+      and @leak_test is :passed(_)
+      and not @has_set()
+      and not @is_all_wet()) {
+    every inlet in 0..@inlet_is_open.size {
+      if was_reached(old self, inlet) { @inlet_is_open[inlet] }
+    }
+  }
+
   @time += 1
   if @has_set() { return }
+  if @mode is :auto { @run_control() }
 
   pumped_cells = if @leak_test.is_holding() { [] } else { @open_vent_cells() }
   @air.exchange(pumped_cells)
   @advance_leak_test()
   @move_resin()
   @record_arrivals()
+}
+
+spec fn was_reached(mold: Mold, inlet: Int) -> Bool {
+  cell = mold.layout.inlets.get(inlet)?.cell else return false
+  pores = mold.resin.pores.get(cell) else return false
+  pores > 0 and mold.resin.cloth.get(cell) is some(held) and held >= pores
+}
+
+// A failed test is left for an operator, since another would fail too until the bag is patched.
+fn Mold.run_control(edit self) {
+  if @leak_test is :untested { @leak_test = :running(0) }
+
+  for vent in 0..@vent_is_open.size {
+    @vent_is_open[vent] = not @is_all_wet() and control.wants_vent_open(@resin, vent)
+  }
+
+  may_feed = @leak_test is :passed(_) and not @is_all_wet()
+  for inlet in 0..@inlet_is_open.size {
+    @set_inlet(inlet, may_feed and control.wants_inlet_open(@layout, @resin, inlet))
+  }
 }
 
 fn Mold.advance_leak_test(edit self) {

@@ -1,5 +1,6 @@
 // Parses a line into a request. README.md lists the commands.
 import ./air { LeakRate }
+import ./mold { Mode }
 import ./refusal { Refusal }
 import ./reports { Report }
 import ./words { Name, parse_name, parse_number }
@@ -16,6 +17,7 @@ pub type Operation =
   | start_leak_test
   | set_leak(x: Int, y: Int, leak_rate: LeakRate?)
   | set_valve(valve: Name, is_open: Bool)
+  | set_mode(Mode)
 
 // Whether a layout follows this line. That's so even if the line is refused.
 pub fn has_layout(line: Str) -> Bool { line.words().first() == "create" }
@@ -32,6 +34,8 @@ pub fn parse(line: Str) -> Request {
       :operate(parse_name(mold), :set_leak(parse_number(x), parse_number(y), none))
     ["open", mold, valve] => :operate(parse_name(mold), :set_valve(parse_name(valve), true))
     ["close", mold, valve] => :operate(parse_name(mold), :set_valve(parse_name(valve), false))
+    ["auto", mold] => :operate(parse_name(mold), :set_mode(:auto))
+    ["manual", mold] => :operate(parse_name(mold), :set_mode(:manual))
     ["step", mold, seconds] =>
       :step(parse_name(mold), StepSeconds.of(parse_number(seconds)) else fail Refusal.bad_number)
     [word, mold] if Report.from_name(word) is some(report) => :report(parse_name(mold), report)
@@ -41,6 +45,6 @@ pub fn parse(line: Str) -> Request {
 }
 
 fn is_command(word: Str) -> Bool {
-  word is "create" | "test" | "leak" | "patch" | "open" | "close" | "step"
+  word is "create" | "test" | "leak" | "patch" | "open" | "close" | "auto" | "manual" | "step"
     or Report.from_name(word) is not none
 }

@@ -15,6 +15,7 @@ pub table Refusal | message: Str {
   no_mold         | "there's no such mold"
   no_valve        | "the mold has no such inlet or vent"
   untested        | "no inlet opens until the leak test has passed"
+  automatic       | "automatic control has the valves"
   mixed           | "the leak test can't be run once an inlet has opened"
   set             | "the resin has set"
   testing         | "a leak test is already running"

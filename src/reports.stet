@@ -37,7 +37,7 @@ fn position(mold: Mold, cell: Int) -> Text {
 fn status(mold: Mold) -> Text {
   cloth_cells = mold.layout.grid.thickness.count(thickness => thickness > 0)
   dry_cells = mold.air.pockets.sum(pocket => pocket.cells.size)
-  "ok time={mold.time} phase={phase(mold)} {test_fields(mold.leak_test)}"
+  "ok time={mold.time} mode={mold.mode.name} phase={phase(mold)} {test_fields(mold.leak_test)}"
     + " pressure={or_dash(mold.air.highest_pressure())}"
     + " wet={cloth_cells - dry_cells} dry={dry_cells} islands={mold.islands().size}"
 }

@@ -77,6 +77,7 @@ fn operate(edit mold: Mold, operation: Operation) {
     :start_leak_test => mold.start_leak_test()
     :set_leak(x, y, leak_rate) => mold.set_leak(x, y, leak_rate)
     :set_valve(valve, is_open) => mold.set_valve(valve, is_open)
+    :set_mode(mode) => mold.set_mode(mode)
   }
 }
 

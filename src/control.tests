@@ -1,0 +1,87 @@
+import ./mold { Mold }
+import ./samples { layout_of, sheet }
+
+// The resin from the first inlet alone would set before it got to the tip.
+fn long_plank() -> Mold {
+  Mold(
+    layout_of(
+      "{sheet(36, 5)}inlet root 0 2;inlet mid 12 2;inlet outer 24 2;vent tip 35 2;gel 12000"
+    )
+  )
+}
+
+fn run(edit mold: Mold, seconds: Int) {
+  for _ in 0..seconds { mold.tick() }
+}
+
+fn run_by_hand(inlets: [Str]) -> Mold {
+  var mold = long_plank()
+  mold.start_leak_test()
+  run(edit mold, 420)
+  for inlet in inlets { mold.set_valve(inlet, true) }
+  run(edit mold, 12_000)
+  mold
+}
+
+test "automatic control tests the bag, follows the front, wets everything and shuts the valves" {
+  var mold = long_plank()
+  mold.set_mode(:auto)
+  run(edit mold, 420)
+  expect mold.leak_test == :passed(0) and mold.inlet_is_open == [false, false, false]
+
+  var stages = List<List<Bool>>()
+  while not mold.has_set() {
+    mold.tick()
+    if stages.last() != mold.inlet_is_open { stages.push(mold.inlet_is_open) }
+  }
+
+  expect stages
+    == [[true, false, false], [true, true, false], [true, true, true], [false, false, false]]
+  expect mold.is_all_wet() and mold.vent_is_open == [false]
+}
+
+test "on the same mold, one inlet falls short, and opening them all at once traps islands" {
+  short = run_by_hand(["root"])
+  expect not short.is_all_wet() and short.islands().is_empty()
+
+  rushed = run_by_hand(["root", "mid", "outer"])
+  expect rushed.islands().size >= 2
+}
+
+test "automatic control waits after a failed test, and tests again once the bag is patched" {
+  var mold = long_plank()
+  mold.set_leak(3, 3, 500)
+  mold.set_mode(:auto)
+  run(edit mold, 2_000)
+  expect mold.leak_test == :failed(5_000) and mold.resin.drawn == 0
+
+  mold.set_leak(3, 3, none)
+  run(edit mold, 421)
+  expect mold.inlet_is_open == [true, false, false]
+}
+
+test "automatic control carries on from wherever an operator has left the front" {
+  for (seconds, expected) in [(1, [true, false, false]), (100, [false, true, false])] {
+    var mold = long_plank()
+    mold.start_leak_test()
+    run(edit mold, 420)
+    mold.set_valve("mid", true)
+    run(edit mold, seconds)
+
+    mold.set_mode(:auto)
+    mold.tick()
+    expect mold.inlet_is_open == expected
+  }
+}
+
+test "automatic control closes a vent once resin shows in its trap" {
+  var mold = Mold(layout_of("{sheet(20, 1)}inlet in 0 0;vent near 2 0;vent far 19 0"))
+  mold.set_mode(:auto)
+  while mold.resin.traps[0] == 0 {
+    expect mold.vent_is_open == [true, true] and not mold.has_set()
+    mold.tick()
+  }
+
+  mold.tick()
+  expect mold.vent_is_open == [false, true]
+}
