@@ -8,9 +8,10 @@ import ./state { Shared }
 
 // Returns once the mold is this much older.
 pub fn step(name: Str, seconds: Int) {
+  id = shared_state.read(Shared, state => state.id_of(name))
   var left = seconds
   loop {
-    left -= shared_state.change(Shared, (state, _) => state.run_batch(name, left))
+    left -= shared_state.change(Shared, (state, _) => state.step_batch(name, id, left))
     if left == 0 { return }
     if not tasks.yield_now() or listener.is_draining() { fail Refusal.stopping }
   }

@@ -186,3 +186,17 @@ test "when a puncture races an opening, the inlet opens only if it came first" {
     expect seen == "ok passed infusing" or seen == "untested untested dry"
   })
 }
+
+test "molds are listed by name, run apart from each other, and can be removed" {
+  with_server(() => {
+    for request in ["create b\n{strip}", "create a\n{strip}", "step a 5"] {
+      expect outcome("client", request) == "ok"
+    }
+
+    expect send("client", "list") == "ok 2\na\nb"
+    expect (status_field("a", "time"), status_field("b", "time")) == ("5", "0")
+    expect outcome("client", "remove a") == "ok"
+    expect outcome("client", "remove a") == "no_mold"
+    expect send("client", "list") == "ok 1\nb"
+  })
+}

@@ -9,6 +9,8 @@ pub type StepSeconds = Int where 1 <= it <= 86_400
 
 pub type Request =
   | create(mold: Name)
+  | remove(mold: Name)
+  | list
   | operate(mold: Name, operation: Operation)
   | step(mold: Name, seconds: StepSeconds)
   | report(mold: Name, report: Report)
@@ -25,6 +27,8 @@ pub fn has_layout(line: Str) -> Bool { line.words().first() == "create" }
 pub fn parse(line: Str) -> Request {
   match line.words().list() {
     ["create", mold] => :create(parse_name(mold))
+    ["remove", mold] => :remove(parse_name(mold))
+    ["list"] => :list
     ["test", mold] => :operate(parse_name(mold), :start_leak_test)
     ["leak", mold, x, y, rate] => {
       leak_rate = LeakRate.of(parse_number(rate)) else fail Refusal.bad_number
@@ -45,6 +49,7 @@ pub fn parse(line: Str) -> Request {
 }
 
 fn is_command(word: Str) -> Bool {
-  word is "create" | "test" | "leak" | "patch" | "open" | "close" | "auto" | "manual" | "step"
+  word is "create" | "remove" | "list" | "test" | "leak" | "patch" | "open" | "close" | "auto"
+      | "manual" | "step"
     or Report.from_name(word) is not none
 }

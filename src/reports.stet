@@ -19,7 +19,7 @@ pub fn write(mold: Mold, report: Report) -> Text {
   }
 }
 
-fn listing(lines: [Text]) -> Text {
+pub fn listing(lines: [Text]) -> Text {
   var reply = "ok {lines.size}"
   for line in lines { reply.add("\n{line}") }
   reply

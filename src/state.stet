@@ -13,7 +13,13 @@ const work_per_second = 100  // What a second costs apart from its cells.
 
 pub shared port Shared = SharedState<State>
 
-pub type State { molds: Table<Text, Mold> = Table() }
+// This tells a mold from a later one that has the same name.
+pub type MoldId = distinct Int
+
+// Each change to a mold copies its cells, which is what lets a panic leave it whole.
+type Entry { id: MoldId, mold: Mold }
+
+pub type State { molds: Table<Text, Entry> = Table(), created_count: Int = 0 }
   claim @molds.size() <= max_molds
 
 fn State.visit_tables(edit self, edit visitor: Visitor) { @molds.visit(edit visitor) }
@@ -23,21 +29,42 @@ pub fn new() -> SharedState<State> { shared_state.new(State {}, State.visit_tabl
 pub fn State.create(edit self, name: Name, take mold: Mold) {
   if @molds.has(name) { fail Refusal.exists }
   if @molds.size() >= max_molds { fail Refusal.full }
-  @molds.put(name, mold)
+  @created_count += 1
+  @molds.put(name, Entry { id: MoldId(@created_count), mold })
 }
 
-pub fn State.mold(self, name: Str) -> read Mold fails Refusal {
+pub fn State.remove(edit self, name: Str) {
+  if not @molds.has(name) { fail Refusal.no_mold }
+  @molds.remove(name)
+}
+
+pub fn State.names(self) -> List<Text> { @molds.keys().sorted() }
+
+fn State.entry(self, name: Str) -> read Entry fails Refusal {
   @molds.get(name) else fail Refusal.no_mold
 }
 
+fn State.entry_to_edit(edit self, name: Str) -> edit Entry fails Refusal {
+  edit entry = @molds.get_to_edit(name) else fail Refusal.no_mold
+  entry
+}
+
+pub fn State.id_of(self, name: Str) -> MoldId { @entry(name).id }
+
+pub fn State.mold(self, name: Str) -> read Mold fails Refusal { @entry(name).mold }
+
 pub fn State.mold_to_edit(edit self, name: Str) -> edit Mold fails Refusal {
-  edit mold = @molds.get_to_edit(name) else fail Refusal.no_mold
-  mold
+  @entry_to_edit(name).mold
 }
 
 // Simulates as many of these seconds as fit in a batch, and returns how many that was.
-pub fn State.run_batch(edit self, name: Str, seconds: Int) -> Int {
-  edit mold = @mold_to_edit(name)
+pub fn State.step_batch(edit self, name: Str, id: MoldId, seconds: Int) -> Int {
+  edit entry = @entry_to_edit(name)
+  if entry.id != id { fail Refusal.no_mold }
+  run_batch(edit entry.mold, seconds)
+}
+
+fn run_batch(edit mold: Mold, seconds: Int) -> Int {
   count = min(seconds, batch_work.ceil_div(mold.layout.grid.size() + work_per_second))
   for _ in 0..count { mold.tick() }
   count

@@ -60,6 +60,11 @@ fn respond(request: Request, layout_lines: [Text]) -> Text {
       shared_state.change(Shared, (state, _) => state.create(name, Mold(plan)))
       "ok width={plan.grid.width} height={plan.grid.height()}"
     }
+    :remove(name) => {
+      shared_state.change(Shared, (state, _) => state.remove(name))
+      "ok"
+    }
+    :list => reports.listing(shared_state.read(Shared, state => state.names()))
     :operate(name, operation) => {
       shared_state.change(Shared, (state, _) => operate(edit state.mold_to_edit(name), operation))
       "ok"

@@ -1,0 +1,24 @@
+import ./samples { layout_of }
+
+fn small_mold() -> Mold { Mold(layout_of("row 4 4;inlet in 0 0;vent out 1 0")) }
+
+test "a long step doesn't carry on in a new mold of the same name" {
+  var state = State {}
+  state.create("blade", small_mold())
+  id = state.id_of("blade")
+  count = state.step_batch("blade", id, 86_400)
+  expect 0 < count < 86_400 and state.mold("blade").time == count
+
+  state.remove("blade")
+  state.create("blade", small_mold())
+  expect state.step_batch("blade", id, 1) fails :no_mold
+}
+
+test "a full server has room again once a mold is removed" {
+  var state = State {}
+  for i in 0..256 { state.create("mold-{i}", small_mold()) }
+  expect state.create("extra", small_mold()) fails :full
+
+  state.remove("mold-7")
+  state.create("extra", small_mold())
+}
