@@ -16,3 +16,31 @@ pub fn step(name: Str, seconds: Int) {
     if not tasks.yield_now() or listener.is_draining() { fail Refusal.stopping }
   }
 }
+
+// Runs the molds that have a pace, until the server stops.
+pub fn keep_pace() {
+  var next_beat = Clock.monotonic() + 1s
+  while tasks.sleep(max(next_beat - Clock.monotonic(), 0s)) is :woke {
+    next_beat = max(next_beat + 1s, Clock.monotonic())
+    shared_state.change(Shared, (state, _) => state.begin_beat())
+    while run_round() and Clock.monotonic() < next_beat {}
+  }
+}
+
+// Gives one batch to each mold that's owed time, so that a large one can't starve the rest. Returns
+// whether another round may have work to do.
+fn run_round() -> Bool {
+  names = shared_state.read(Shared, state => state.owed_time())
+  for name in names {
+    tasks.isolated(
+      () => shared_state.change(Shared, (state, _) => state.pace_batch(name))
+    ) catch why {
+      Log.line("stopped the clock of {name}: {why}")
+      shared_state.change(Shared, (state, _) => state.stop_clock(name))
+    }
+
+    if not tasks.yield_now() { return false }
+  }
+
+  not names.is_empty()
+}

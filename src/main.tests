@@ -1,7 +1,7 @@
 // These tests run the real main on a simulated network and clock, so a wait takes no time and a
 // race can be repeated.
 import tasks
-import server/scenarios { checkpoint, close, send_sigterm, write_bytes }
+import server/scenarios { checkpoint, close, send_sigterm, wait, write_bytes }
 import ./reports { Report }
 
 with scenarios
@@ -101,7 +101,7 @@ test "a leak is reported, fails the test, and is patched" {
     expect send("b", "leaks blade") == "ok 1\nx=4 y=0 rate=250 state=leaking"
     expect outcome("b", "test blade") == "testing"
     expect send("a", "step blade 420")
-      .starts_with("ok time=420 mode=manual phase=dry test=failed loss=2500 pressure=12500")
+      .starts_with("ok time=420 pace=0 mode=manual phase=dry test=failed loss=2500 pressure=12500")
 
     for request in ["patch blade 4 0", "test blade", "step blade 420"] {
       expect outcome("a", request) == "ok"
@@ -125,6 +125,8 @@ test "a refused command is told why, and changes nothing" {
       ("step blade 0", "bad_number"),
       ("step blade 86401", "bad_number"),
       ("step blade 99999999999999999999", "bad_number"),
+      ("pace other 1", "no_mold"),
+      ("pace blade 3601", "bad_number"),
       ("leak blade 0 0 0", "bad_number"),
       ("leak blade 0 0 20001", "bad_number"),
       ("leak blade 6 0 5", "no_cloth"),
@@ -198,5 +200,44 @@ test "molds are listed by name, run apart from each other, and can be removed" {
     expect outcome("client", "remove a") == "ok"
     expect outcome("client", "remove a") == "no_mold"
     expect send("client", "list") == "ok 1\nb"
+  })
+}
+
+test "a paced mold runs by itself until it's stopped, and ends up just as a stepped one does" {
+  with_server(() => {
+    for name in ["paced", "stepped"] {
+      for request in ["create {name}\n{strip}", "auto {name}"] {
+        expect outcome("a", request) == "ok"
+      }
+    }
+
+    // The reply takes a tenth of a second, so the clock runs for exactly ten.
+    expect outcome("a", "pace paced 60") == "ok"
+    wait(9900ms)
+    expect outcome("a", "pace paced 0") == "ok"
+    wait(5s)
+    expect (status_field("paced", "time"), status_field("stepped", "time")) == ("600", "0")
+
+    expect outcome("a", "step stepped 600") == "ok"
+    for report in Report.all {
+      expect send("a", "{report.name} paced") == send("a", "{report.name} stepped")
+    }
+  })
+}
+
+test "a new mold doesn't take on the pace of one that was removed" {
+  with_server(() => {
+    for request in ["create blade\n{strip}", "pace blade 3600"] {
+      expect outcome("a", request) == "ok"
+    }
+
+    wait(2s)
+    expect status_field("blade", "pace") == "3600" and status_field("blade", "time") != "0"
+
+    expect outcome("a", "remove blade") == "ok"
+    wait(2s)
+    expect outcome("a", "create blade\n{strip}") == "ok"
+    wait(2s)
+    expect (status_field("blade", "pace"), status_field("blade", "time")) == ("0", "0")
   })
 }

@@ -3,6 +3,7 @@ import ./air { LeakRate }
 import ./mold { Mode }
 import ./refusal { Refusal }
 import ./reports { Report }
+import ./state { Pace }
 import ./words { Name, parse_name, parse_number }
 
 pub type StepSeconds = Int where 1 <= it <= 86_400
@@ -13,6 +14,7 @@ pub type Request =
   | list
   | operate(mold: Name, operation: Operation)
   | step(mold: Name, seconds: StepSeconds)
+  | set_pace(mold: Name, pace: Pace)
   | report(mold: Name, report: Report)
 
 pub type Operation =
@@ -42,6 +44,8 @@ pub fn parse(line: Str) -> Request {
     ["manual", mold] => :operate(parse_name(mold), :set_mode(:manual))
     ["step", mold, seconds] =>
       :step(parse_name(mold), StepSeconds.of(parse_number(seconds)) else fail Refusal.bad_number)
+    ["pace", mold, pace] =>
+      :set_pace(parse_name(mold), Pace.of(parse_number(pace)) else fail Refusal.bad_number)
     [word, mold] if Report.from_name(word) is some(report) => :report(parse_name(mold), report)
     [word, ..] if is_command(word) => fail Refusal.arguments
     else => fail Refusal.unknown
@@ -50,6 +54,6 @@ pub fn parse(line: Str) -> Request {
 
 fn is_command(word: Str) -> Bool {
   word is "create" | "remove" | "list" | "test" | "leak" | "patch" | "open" | "close" | "auto"
-      | "manual" | "step"
+      | "manual" | "step" | "pace"
     or Report.from_name(word) is not none
 }

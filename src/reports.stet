@@ -6,9 +6,9 @@ import ./mold { Mold }
 
 pub type Report = status | front | map | islands | leaks | resin | valves | sensors
 
-pub fn write(mold: Mold, report: Report) -> Text {
+pub fn write(mold: Mold, report: Report, pace: Int = 0) -> Text {
   match report {
-    :status => status(mold)
+    :status => status(mold, pace)
     :front => listing(mold.front().map(cell => position(mold, cell)))
     :map => listing(picture(mold))
     :islands => listing(islands(mold))
@@ -34,10 +34,10 @@ fn position(mold: Mold, cell: Int) -> Text {
   "x={x} y={y}"
 }
 
-fn status(mold: Mold) -> Text {
+fn status(mold: Mold, pace: Int) -> Text {
   cloth_cells = mold.layout.grid.thickness.count(thickness => thickness > 0)
   dry_cells = mold.air.pockets.sum(pocket => pocket.cells.size)
-  "ok time={mold.time} mode={mold.mode.name} phase={phase(mold)} {test_fields(mold.leak_test)}"
+  "ok time={mold.time} pace={pace} mode={mold.mode.name} phase={phase(mold)} {test_fields(mold.leak_test)}"
     + " pressure={or_dash(mold.air.highest_pressure())}"
     + " wet={cloth_cells - dry_cells} dry={dry_cells} islands={mold.islands().size}"
 }

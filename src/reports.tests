@@ -23,7 +23,7 @@ fn spoiled(seconds: Int) -> Mold {
 test "a new mold is dry, and at the atmosphere's pressure" {
   mold = notched_plank()
   expect write(mold, :status)
-    == "ok time=0 mode=manual phase=dry test=untested loss=- pressure=100000 wet=0 dry=34 islands=0"
+    == "ok time=0 pace=0 mode=manual phase=dry test=untested loss=- pressure=100000 wet=0 dry=34 islands=0"
   expect write(mold, :resin) == "ok drawn=0 cloth=0 hoses=0 traps=0 age=- viscosity=-"
   expect write(mold, :map) == "ok 3\n..........._\n............\n..........._"
   expect write(mold, each(:front, :islands, :leaks)) == "ok 0"
@@ -39,7 +39,7 @@ test "closing the only vent cuts all of the dry cloth off" {
 test "each report describes an infusion that's under way" {
   mold = spoiled(80)
   expect write(mold, :status)
-    == "ok time=500 mode=manual phase=infusing test=passed loss=0 pressure=11753 wet=9 dry=25 islands=1"
+    == "ok time=500 pace=0 mode=manual phase=infusing test=passed loss=0 pressure=11753 wet=9 dry=25 islands=1"
   expect write(mold, :map) == "ok 3\n!!!!!!###.._\n!!!!!!###...\n!!!!!!###.._"
   expect write(mold, :front) == "ok 6\nx=6 y=0\nx=8 y=0\nx=6 y=1\nx=8 y=1\nx=6 y=2\nx=8 y=2"
   expect write(mold, :islands)
@@ -57,7 +57,7 @@ test "each report describes an infusion that's under way" {
 test "the island is squeezed, but is still there when the resin sets" {
   mold = spoiled(3_000)
   expect write(mold, :status)
-    == "ok time=3420 mode=manual phase=set test=passed loss=0 pressure=92894 wet=31 dry=3 islands=1"
+    == "ok time=3420 pace=0 mode=manual phase=set test=passed loss=0 pressure=92894 wet=31 dry=3 islands=1"
   expect write(mold, :map) == "ok 3\n!##########_\n!###########\n!##########_"
   expect write(mold, :resin)
     == "ok drawn=25780102 cloth=15490469 hoses=1000000 traps=9289633 age=3000 viscosity=-"

@@ -19,10 +19,23 @@ pub type MoldId = distinct Int
 // Each change to a mold copies its cells, which is what lets a panic leave it whole.
 type Entry { id: MoldId, mold: Mold }
 
-pub type State { molds: Table<Text, Entry> = Table(), created_count: Int = 0 }
+// Simulated seconds in each real second.
+pub type Pace = Int where 0 <= it <= 3_600
+
+// `owed` is what's still to be simulated in this real second.
+type Pacing { pace: Pace, owed: Int = 0 }
+
+pub type State {
+  molds: Table<Text, Entry> = Table(),
+  paced: Table<Text, Pacing> = Table(),  // The molds whose clocks run by themselves.
+  created_count: Int = 0,
+}
   claim @molds.size() <= max_molds
 
-fn State.visit_tables(edit self, edit visitor: Visitor) { @molds.visit(edit visitor) }
+fn State.visit_tables(edit self, edit visitor: Visitor) {
+  @molds.visit(edit visitor)
+  @paced.visit(edit visitor)
+}
 
 pub fn new() -> SharedState<State> { shared_state.new(State {}, State.visit_tables) }
 
@@ -36,6 +49,7 @@ pub fn State.create(edit self, name: Name, take mold: Mold) {
 pub fn State.remove(edit self, name: Str) {
   if not @molds.has(name) { fail Refusal.no_mold }
   @molds.remove(name)
+  @paced.remove(name)
 }
 
 pub fn State.names(self) -> List<Text> { @molds.keys().sorted() }
@@ -57,6 +71,8 @@ pub fn State.mold_to_edit(edit self, name: Str) -> edit Mold fails Refusal {
   @entry_to_edit(name).mold
 }
 
+// ## Time
+
 // Simulates as many of these seconds as fit in a batch, and returns how many that was.
 pub fn State.step_batch(edit self, name: Str, id: MoldId, seconds: Int) -> Int {
   edit entry = @entry_to_edit(name)
@@ -65,7 +81,38 @@ pub fn State.step_batch(edit self, name: Str, id: MoldId, seconds: Int) -> Int {
 }
 
 fn run_batch(edit mold: Mold, seconds: Int) -> Int {
-  count = min(seconds, batch_work.ceil_div(mold.layout.grid.size() + work_per_second))
+  active_cells = if mold.has_set() { 0 } else { mold.layout.grid.size() }
+  count = min(seconds, batch_work.ceil_div(active_cells + work_per_second))
   for _ in 0..count { mold.tick() }
   count
+}
+
+pub fn State.pace_of(self, name: Str) -> Pace { @paced.get(name)?.pace else 0 }
+
+pub fn State.set_pace(edit self, name: Str, pace: Pace) {
+  if not @molds.has(name) { fail Refusal.no_mold }
+  if pace == 0 {
+    @stop_clock(name)
+  } else {
+    @paced.get_or_insert(name, Pacing { pace }).pace = pace
+  }
+}
+
+pub fn State.stop_clock(edit self, name: Str) { @paced.remove(name) }
+
+// Starts a real second. What's left of the last one is dropped, so on a busy server a mold runs
+// slowly, and doesn't race to catch up later.
+pub fn State.begin_beat(edit self) {
+  for name in @paced.keys() {
+    edit pacing = @paced.at_to_edit(name)
+    pacing.owed = pacing.pace
+  }
+}
+
+pub fn State.owed_time(self) -> List<Text> { @paced.keys_where((_, pacing) => pacing.owed > 0) }
+
+// The mold may have been stopped or removed since it was listed as being owed time.
+pub fn State.pace_batch(edit self, name: Str) {
+  edit pacing = @paced.get_to_edit(name) else return
+  pacing.owed -= run_batch(edit @molds.at_to_edit(name).mold, pacing.owed)
 }

@@ -22,3 +22,18 @@ test "a full server has room again once a mold is removed" {
   state.remove("mold-7")
   state.create("extra", small_mold())
 }
+
+test "time that a mold was owed is dropped at the next beat, or when its clock is stopped" {
+  var state = State {}
+  state.create("blade", small_mold())
+  state.set_pace("blade", 10)
+  for _ in 0..3 { state.begin_beat() }
+  state.pace_batch("blade")
+  expect state.mold("blade").time == 10 and state.owed_time().is_empty()
+
+  state.begin_beat()
+  expect state.owed_time() == ["blade"]
+  state.set_pace("blade", 0)
+  state.pace_batch("blade")
+  expect state.mold("blade").time == 10
+}

@@ -73,6 +73,10 @@ fn respond(request: Request, layout_lines: [Text]) -> Text {
       clock.step(name, seconds)
       read_report(name, :status)
     }
+    :set_pace(name, pace) => {
+      shared_state.change(Shared, (state, _) => state.set_pace(name, pace))
+      "ok"
+    }
     :report(name, report) => read_report(name, report)
   }
 }
@@ -87,7 +91,7 @@ fn operate(edit mold: Mold, operation: Operation) {
 }
 
 fn read_report(name: Str, report: Report) -> Text {
-  shared_state.read(Shared, state => reports.write(state.mold(name), report))
+  shared_state.read(Shared, state => reports.write(state.mold(name), report, state.pace_of(name)))
 }
 
 fn refusal_reply(reason: Refusal) -> Text { "err {reason.name} {reason.message}" }
