@@ -1,3 +1,4 @@
+import random
 import ./samples { layout_of }
 
 fn notched_plank() -> Mold {
@@ -74,4 +75,98 @@ test "an island's bounds take in cells to the left of its first" {
   mold.set_valve("out", false)
   expect write(mold, :islands)
     == "ok 1\nx=2 y=0 cells=4 pressure=100000 left=1 top=0 right=3 bottom=1"
+}
+
+// ## The rules, as a caller sees them
+
+const width = 6
+const height = 4
+
+// Uneven cloth with a few holes, and fittings anywhere, even on the same cell.
+fn random_mold(edit rng: random.Rng) -> Mold {
+  var cloth = List.filled_by(width * height, _ => [0, 1, 1, 2, 4, 4, 9, 99][rng.below(8)])
+  var text = "gel {[1, 200, 5_000, 5_000][rng.below(4)]}"
+  for fitting in ["inlet v0", "inlet v1", "inlet v2", "vent v3", "vent v4", "sensor s"] {
+    (x, y) = (rng.below(width), rng.below(height))
+    cloth[y * width + x] = max(cloth[y * width + x], 1)
+    text.add(";{fitting} {x} {y}")
+  }
+
+  for row in cloth.chunks(width) { text.add(";row {row.map(each => "{each}").join(" ")}") }
+  Mold(layout_of(text))
+}
+
+fn operate_at_random(edit mold: Mold, edit rng: random.Rng) {
+  (x, y) = (rng.below(width), rng.below(height))
+  match rng.below(12) {
+    0 | 1 => mold.start_leak_test()
+    2 => mold.set_leak(x, y, if rng.below(3) == 0 { 20_000 } else { 30 })
+    3 => mold.set_leak(x, y, none)
+    4 | 5 => mold.set_mode(:auto)
+    6 => mold.set_mode(:manual)
+    else => mold.set_valve("v{rng.below(5)}", rng.below(4) > 0)
+  }
+}
+
+fn field(line: Str, key: Str) -> Text {
+  line.words().filter_map(word => word.strip_prefix("{key}=")).first() else panic("no such field")
+}
+
+fn number(line: Str, key: Str) -> Int { field(line, key).to_int() else panic("not a number") }
+
+fn items(mold: Mold, report: Report) -> List<Text> {
+  write(mold, report).lines()[1..].map(line => "{line}")
+}
+
+// Works the islands out from the picture alone, by spreading the vacuum from each open vent.
+fn expect_islands_match_map(mold: Mold) {
+  rows = items(mold, :map)
+  var vented = Set.of(
+    items(mold, :valves)
+      .filter(line => line.contains("cloth=dry kind=vent valve=open"))
+      .map(line => (number(line, "x"), number(line, "y")))
+  )
+  for _ in 0..width * height {
+    for (x, y) in vented.keys() {
+      for (near_x, near_y) in [(x - 1, y), (x + 1, y), (x, y - 1), (x, y + 1)] {
+        if rows.get(near_y)?.get(near_x) is some('.' | '!') { vented.add((near_x, near_y)) }
+      }
+    }
+  }
+
+  for y, row in rows {
+    for x, mark in row.bytes { expect (mark == '.') == vented.has((x, y)) }
+  }
+
+  expect items(mold, :islands).sum(line => number(line, "cells")) == rows.join("").count("!")
+  expect number(write(mold, :status), "wet") == rows.join("").count("#")
+}
+
+test "whatever is done to whatever mold, the replies keep the rules" {
+  set_time_limit(120s)
+  var infused_count = 0, island_count = 0
+  for seed in 0..60 {
+    var rng = random.new(seed), mold = random_mold(edit rng)
+    for _ in 0..40 {
+      before = copy mold
+      operate_at_random(edit mold, edit rng) catch _ { expect mold == before }
+      for _ in 0..rng.below(150) { mold.tick() }
+
+      used = write(mold, :resin)
+      expect number(used, "drawn")
+        == number(used, "cloth") + number(used, "hoses") + number(used, "traps")
+      if number(used, "drawn") > 0 or write(mold, :valves).contains("kind=inlet valve=open") {
+        expect field(write(mold, :status), "test") == "passed"
+      }
+
+      expect 10_000 <= number(items(mold, :sensors)[0], "pressure") <= 100_000
+      expect_islands_match_map(mold)
+    }
+
+    if mold.resin.drawn > 0 { infused_count += 1 }
+    if mold.resin.drawn > 0 and not mold.islands().is_empty() { island_count += 1 }
+  }
+
+  // The runs have to get far enough to mean something.
+  expect infused_count >= 15 and island_count >= 5
 }
