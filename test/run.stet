@@ -1,0 +1,102 @@
+// Runs the built server, for what a simulation can't show: real sockets, the largest mold, and how
+// it treats other clients while it's busy.
+import exec
+import net
+import settings
+import tasks
+import server/listener { Connection }
+
+const example: [u8] = embed "../examples/blade.txt"
+
+fn check(is_right: Bool, what: Str) {
+  if not is_right { panic("wrong: {what}") }
+}
+
+fn read_line(edit connection: Connection) -> Text { connection.read_line(1_024).utf8_lossy() }
+
+fn ask(edit connection: Connection, request: Str) -> Text {
+  connection.send("{request}\n")
+  reply = read_line(edit connection)
+  check(reply.starts_with("ok"), reply)
+  reply
+}
+
+fn ask_for_list(edit connection: Connection, request: Str) -> List<Text> {
+  count = ask(edit connection, request).trim_prefix("ok ").to_int() else panic("no count")
+  List.filled_by(count, _ => read_line(edit connection))
+}
+
+fn number(reply: Str, key: Str) -> Int {
+  value = reply.words().filter_map(word => word.strip_prefix("{key}=")).first()
+  value?.to_int() else panic("no {key} in {reply}")
+}
+
+fn infuse_example(edit client: Connection) {
+  _ = ask(edit client, example.utf8_lossy().trim_end())
+  _ = ask(edit client, "auto blade")
+  check(ask(edit client, "step blade 5400").ends_with("dry=0 islands=0"), "the example is wetted")
+}
+
+// Opens all 64 inlets at once, which traps many islands.
+fn infuse_largest(edit client: Connection) {
+  var request = "create big\ngel 86400\n" + "row{" 10".repeat(256)}\n".repeat(64)
+  for i in 0..64 {
+    request.add("inlet in-{i} {4 * i} {i % 4 * 4}\n")
+    request.add("vent out-{i} {4 * i} 63\nsensor at-{i} {4 * i} 20\n")
+  }
+
+  for line in [request + "end", "test big", "step big 420"] { _ = ask(edit client, line) }
+  for i in 0..64 { _ = ask(edit client, "open big in-{i}") }
+  status = ask(edit client, "step big 2000")
+
+  used = ask(edit client, "resin big")
+  held = number(used, "cloth") + number(used, "hoses") + number(used, "traps")
+  check(held > 0 and number(used, "drawn") == held, used)
+
+  islands = ask_for_list(edit client, "islands big")
+  check(islands.size > 0 and islands.size == number(status, "islands"), status)
+  check(
+    ask_for_list(edit client, "map big").join("").count("#") == number(status, "wet"),
+    "the map",
+  )
+  check(ask_for_list(edit client, "front big").size >= 256, "the front crosses the mold")
+  check(ask_for_list(edit client, "valves big").size == 128, "the valves")
+  check(ask_for_list(edit client, "sensors big").size == 64, "the sensors")
+}
+
+// Returns once a mold's clock has passed a time.
+fn watch(edit client: Connection, mold: Str, time: Int) {
+  for _ in 0..600 {
+    if number(ask(edit client, "status {mold}"), "time") > time { return }
+    _ = tasks.sleep(100ms)
+  }
+
+  panic("the clock of {mold} is stuck")
+}
+
+fn main() {
+  program = Env.get("PROGRAM") else panic("PROGRAM isn't set")
+  port = settings.port("PORT") else panic("PORT isn't set")
+  command = exec.any_program(program, ["--listen", "127.0.0.1:{port}"])
+  :started(server) = exec.start(command, exec.Start { output: :pipe, error: :inherit })
+    else panic("the server didn't start")
+  if Exec.stream(server, :output)?.next() is none { panic("the server didn't start") }
+
+  first_socket = net.connect("127.0.0.1", port)
+  var client = listener.wrap_outgoing(first_socket.id(), 60s)
+  infuse_example(edit client)
+  infuse_largest(edit client)
+
+  // Give the server more than it can keep up with. It still has to answer, and run a small mold.
+  second_socket = net.connect("127.0.0.1", port)
+  var stepper = listener.wrap_outgoing(second_socket.id(), 60s)
+  stepper.send("step big 86400\n")
+  stepper.flush()
+  watch(edit client, "big", 2_420)
+  for line in ["pace big 3600", "pace blade 100"] { _ = ask(edit client, line) }
+  watch(edit client, "blade", 5_600)
+
+  // A shutdown cuts the long step short, and says so.
+  check(exec.stop(server, :term, 10s) is :exited(0), "the server stops cleanly")
+  check(read_line(edit stepper).starts_with("err stopping"), "the step is told of the shutdown")
+}
