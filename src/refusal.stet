@@ -5,7 +5,7 @@ pub table Refusal | message: Str {
   bad_name        | "a name is 1 to 32 letters, digits, dashes or underscores"
   bad_number      | "a number is malformed or out of range"
   too_long        | "the line or the layout is too long"
-  bad_line        | "a layout has only row, inlet, vent, sensor and gel lines"
+  bad_line        | "a line isn't a well-formed row, inlet, vent, sensor or gel"
   ragged          | "every row must have the same number of cells"
   too_big         | "the layout has too many cells, inlets, vents or sensors"
   incomplete      | "a layout needs cloth, an inlet and a vent"

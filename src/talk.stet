@@ -19,7 +19,7 @@ const max_layout_size = 128 << 10
 pub const options: listener.Options = listener.Options {
   request_read_timeout: 60s,
   shutdown_timeout: 4s,
-  memory_per_connection: 2 * max_layout_size,
+  memory_per_connection: 1 << 20,  // The longest reply, a leak in every cell, is 580 KB.
 }
 
 pub fn handle_connection(edit connection: listener.Connection) {
