@@ -4,7 +4,7 @@ import ./air { full_vacuum }
 
 const draw_down_seconds = 120
 const hold_seconds = 300
-pub const max_loss = 1_000
+const max_loss = 1_000
 
 // A loss is how far the worst pocket ended from a full vacuum, in pascals.
 pub type LeakTest = untested | running(seconds: Int) | passed(loss: Int) | failed(loss: Int)

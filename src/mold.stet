@@ -95,6 +95,9 @@ pub fn Mold.set_leak(edit self, x: Int, y: Int, leak_rate: LeakRate?) {
 }
 
 pub fn Mold.set_valve(edit self, name: Str, is_open: Bool) {
+  // An operator can't overrule automatic control.
+  claim if old @mode is :auto { fails and identical(self, old self) }
+
   if @has_set() { fail Refusal.set }
   if @mode is :auto { fail Refusal.automatic }
   if @layout.inlets.find_where(inlet => inlet.name == name) is some(inlet) {
@@ -117,7 +120,9 @@ fn Mold.set_inlet(edit self, inlet: Int, is_open: Bool) {
 
 // Simulates one second. Once the resin has set, only the clock moves.
 pub fn Mold.tick(edit self) {
+  // No resin moves once it has set, and none is drawn while every inlet is closed.
   claim if old @has_set() { identical(@resin, old @resin) }
+  claim if not @inlet_is_open.has(true) { @resin.drawn == old @resin.drawn }
 
   // Only automatic control opens an inlet, and a later one only if its cloth was already full.
   claim @inlet_is_open.size == old @inlet_is_open.size
@@ -175,9 +180,6 @@ fn Mold.advance_leak_test(edit self) {
 }
 
 fn Mold.move_resin(edit self) {
-  // Resin is drawn only through an open inlet.
-  claim if not @inlet_is_open.has(true) { @resin.drawn == old @resin.drawn }
-
   age = @resin_age else return
   fluidity = flow.fluidity(age, @layout.gel_time)
   for index, inlet in @layout.inlets {
