@@ -14,3 +14,17 @@
 4. Resin is drawn only through an open inlet, and none moves once it has set.
 5. Every dry region that's cut off from every vent is reported, and no other is.
 6. A command that's refused changes nothing.
+
+## Other rules
+- A long `step` isn't one change. Other clients see it progress and may act partway, and steps that overlap add up.
+- A `step` that's cut short, by a shutdown (`err stopping`) or the mold's removal (`err no_mold`), is the exception to rule 6: the seconds that it had run aren't undone. One whose client disconnects runs to its end.
+- A paced mold advances once in each real second. If the server can't keep up, it runs slowly and doesn't catch up later.
+- After a failed test, automatic control waits. It tests again when the bag is punctured or patched, or an operator sends `test`.
+- When automatic control takes over, it closes any inlet that resin hasn't reached. If some cloth is already wet, the first inlet waits for resin like the others.
+- Automatic control never opens an inlet on a piece of cloth that resin can't reach. A piece with no vent fails the leak test.
+- Cells that touch only at a corner pass neither resin nor air, and a vent whose cell is wet draws no air.
+- A leak's rate is the same in a region of any size. A second `leak` in the same cell replaces its rate.
+- Once the resin has set, valves and leaks can't be changed, and only the clock moves.
+- The pot never runs out, a trap never fills, and every hose holds half a liter.
+- A mold's inlets, vents and sensors all have different names, but may share a cell.
+- Blank lines are ignored. A request's line is at most 2,048 bytes, and a layout at most 1,024 lines and 128 KiB.

@@ -1,6 +1,106 @@
 # Blade Resin Infusion
 
-A TCP server that simulates the vacuum infusion of a wind turbine blade.
+A TCP server that simulates the vacuum infusion of a wind turbine blade. You give it a grid of cloth thicknesses with inlets, vents and sensors, test the bag for leaks, and then work the valves or let it run automatically. Open an inlet too late and the resin sets before it reaches the tip. Open one too soon and it traps a dry island.
+
+## Running it
 
     stet build
     tmp/main --listen 127.0.0.1:9000
+
+Then, in another bash shell, infuse the example blade for an hour:
+
+    exec 3<>/dev/tcp/127.0.0.1/9000
+    cat examples/blade.txt >&3
+    printf '%s\n' 'auto blade' 'step blade 3600' 'map blade' >&3
+    head -n 11 <&3
+
+```
+ok width=30 height=7
+ok
+ok time=3600 pace=0 mode=auto phase=infusing test=passed loss=0 pressure=10034 wet=120 dry=38 islands=0
+ok 7
+___###############____________
+###################.......____
+###################.........__
+###################...........
+###################.........__
+###################.._________
+___##########_________________
+```
+
+It's all wet half an hour later. To spoil one, open every inlet at once:
+
+    exec 3<>/dev/tcp/127.0.0.1/9000
+    sed 's/blade/rushed/' examples/blade.txt >&3
+    printf '%s\n' 'test rushed' 'step rushed 420' 'open rushed '{root,mid,outer} 'step rushed 14400' 'map rushed' >&3
+    head -n 15 <&3 | tail -n 7
+
+```
+___##!!#######!!!#____________
+#####!!#######!!##########____
+############################__
+##############################
+#####!######################__
+#####!!#######!!#####_________
+___##!!#####!_________________
+```
+
+There's no sign-in, so listen only where you trust every caller. Molds are shared by all connections, and last until they're removed or the server stops.
+
+## The protocol
+
+A request is a line of words. The reply is `ok`, perhaps with `key=value` fields, or `err WORD message` (src/refusal.stet lists the words). A listing is `ok N` and then N lines. A field with no value yet, or any longer, is `-`. The server closes the connection after an unknown command, a request that's too long, or a minute's silence.
+
+Time is in simulated seconds, resin in microliters, and pressure in absolute pascals: the atmosphere is 100,000 and a full vacuum is 10,000. A cell is half a meter square, and X and Y count from 0 at the top left.
+
+### Making a mold
+
+    create MOLD
+    row 4 4 6 0       a row of thicknesses, 1 to 99 mm, or 0 outside the blade
+    inlet NAME X Y    at least one; automatic control begins with the first
+    vent NAME X Y     at least one
+    sensor NAME X Y
+    gel SECONDS       how long the resin takes to set: 14,400 by default, 86,400 at most
+    end
+
+There's one reply, after `end`. A mold has at most 16,384 cells, 256 on a side, and 64 each of inlets, vents and sensors. The server holds 256 molds. A new mold's inlets are closed, its vents are open, its pump is running and its clock is stopped.
+
+### Operating it
+
+| Request | What it does |
+|-|-|
+| `test MOLD` | Starts the leak test: 120 s of pumping, then 300 s with the pump shut off. It passes if all of the bag ends within 1,000 Pa of a full vacuum. |
+| `open MOLD VALVE`, `close MOLD VALVE` | Works an inlet or a vent. The resin is mixed, and starts to age, when the first inlet opens. |
+| `auto MOLD`, `manual MOLD` | Gives the valves to automatic control, or takes them back as they are. |
+| `leak MOLD X Y RATE`, `patch MOLD X Y` | Punctures the bag, at 1 to 20,000 Pa a minute, or mends it. With the vents open, the test tolerates 100 in all. |
+| `step MOLD SECONDS` | Simulates 1 to 86,400 seconds, and replies with the status. |
+| `pace MOLD N` | Runs the clock by itself, at up to 3,600 simulated seconds each real second. 0 stops it. |
+| `list`, `remove MOLD` | Lists the molds' names, or removes one. |
+
+Automatic control runs the leak test, opens the first inlet, and opens each other inlet once its cell is wet. It closes a vent when resin shows in its trap, and every valve when all of the cloth is wet. It acts only as time passes, so step the mold or give it a pace.
+
+### Polling it
+
+| Request | The reply |
+|-|-|
+| `status MOLD` | `time`, `pace`, `mode`, `phase` (dry, infusing or set), `test` (untested, running, passed or failed) and its `loss` of vacuum, the highest air `pressure`, and counts of `wet` cells, `dry` cells and `islands` |
+| `resin MOLD` | How much was `drawn`, and is in the `cloth`, `hoses` and `traps`; its `age`, and its `viscosity` in mPa·s |
+| `front MOLD` | A listing of the wet cells that touch dry cloth: `x`, `y` |
+| `islands MOLD` | A listing of the dry regions cut off from every open vent: `x` and `y` of one cell, `cells`, `pressure`, and the bounds `left`, `top`, `right`, `bottom` |
+| `leaks MOLD` | A listing: `x`, `y`, `rate`, `state` (leaking, or plugged by resin) |
+| `valves MOLD` | A listing: `name`, `x`, `y`, `cloth` (wet or dry), `kind`, `valve` (open or closed), and the resin in its `hose` and a vent's `trap` |
+| `sensors MOLD` | A listing: `name`, `x`, `y`, `cloth`, `pressure`, and the time that resin `arrived` |
+| `map MOLD` | A listing of rows: `#` is wet, `.` dry, `!` cut off, and `_` outside the blade |
+
+## The model
+
+Resin flows between neighboring cells by Darcy's law, more slowly in thick cloth and as it ages. Air moves only through dry cloth, so a region that's cut off keeps its air, and shrinks only until that air pushes back as hard as the resin. A very small one disappears. The constants are plausible, and aren't calibrated to a real resin or cloth. The largest mold runs about 2,000 simulated seconds in a real one.
+
+## What's proved
+
+- **No inlet is open, and no resin has been drawn, unless the leak test has passed.** A running test passes exactly when it has run seven minutes and reads at most 11,000 Pa. Taking that reading from the bag is only tested.
+- **Automatic control opens a later inlet only if the cloth under it is already full of resin,** and an operator can't work a valve while it's in charge. After a passed test, it keeps every such inlet open until the resin sets or no pocket of air is left. Finding those pockets is only tested.
+- **Resin drawn equals the resin in the cloth, hoses and traps.** None of them holds a negative amount, and no hose is overfull.
+- No resin is drawn in a second when every inlet is closed, and none moves once it has set.
+
+The rest is only tested: how fast resin and air move, finding the front, finding the islands (which is compared with slow models), parsing requests and writing replies, that a refused command changes nothing, pacing, and clients that act at once. Indexes and arithmetic that the compiler couldn't prove safe are checked at run time. If such a check fails, it ends that connection or stops that mold's clock, and the mold stays as it was before that change.
