@@ -2,7 +2,7 @@
 import ./air { Air, LeakRate, Pocket }
 import ./control
 import ./flow { Fluidity }
-import ./layout { Layout }
+import ./layout { Fitting, Layout }
 import ./leak_test { LeakTest }
 import ./refusal { Refusal }
 import ./resin { Resin }
@@ -78,6 +78,11 @@ pub fn Mold.front(self) -> List<Size> {
 pub fn Mold.set_mode(edit self, mode: Mode) { @mode = mode }
 
 pub fn Mold.start_leak_test(edit self) {
+  // A test that's accepted starts from the beginning, whatever an earlier one found.
+  claim fails == old (@resin_age is not none or @leak_test is :running(_))
+  claim if succeeds { @leak_test == :running(0) }
+  claim if fails { identical(self, old self) }
+
   if @resin_age is not none { fail Refusal.mixed }
   if @leak_test is :running(_) { fail Refusal.testing }
   @leak_test = :running(0)
@@ -86,6 +91,12 @@ pub fn Mold.start_leak_test(edit self) {
 // Punctures the bag, or with no rate, patches it. A test says nothing about a bag that has changed,
 // so a mold that hasn't begun its infusion needs a new one.
 pub fn Mold.set_leak(edit self, x: Int, y: Int, leak_rate: LeakRate?) {
+  // Before the infusion, any change to the leaks voids the test.
+  claim if @resin_age is none and @air.leaks != old @air.leaks { @leak_test is :untested }
+  claim if succeeds { @air.leaks.get(y * @layout.grid.width + x) == leak_rate }
+  claim if old @has_set() { fails }
+  claim if fails { identical(self, old self) }
+
   cell = @layout.grid.cloth_at(x, y)
   if @has_set() { fail Refusal.set }
   if @air.leaks.get(cell) == leak_rate { return }
@@ -97,6 +108,20 @@ pub fn Mold.set_leak(edit self, x: Int, y: Int, leak_rate: LeakRate?) {
 pub fn Mold.set_valve(edit self, name: Str, is_open: Bool) {
   // An operator can't overrule automatic control.
   claim if old @mode is :auto { fails and identical(self, old self) }
+  claim if old @has_set() { fails }
+  claim if fails { identical(self, old self) }
+
+  // It works the valve of that name and no other, and after a pass it's never refused an inlet.
+  claim if succeeds {
+    is_worked(@layout.inlets, old @inlet_is_open, @inlet_is_open, name, is_open)
+        and identical(@vent_is_open, old @vent_is_open)
+      or is_worked(@layout.vents, old @vent_is_open, @vent_is_open, name, is_open)
+        and identical(@inlet_is_open, old @inlet_is_open)
+  }
+
+  claim if old (@mode is :manual and @leak_test is :passed(_) and not @has_set()) {
+    if @layout.inlets.any(inlet => inlet.name == name) { succeeds }
+  }
 
   if @has_set() { fail Refusal.set }
   if @mode is :auto { fail Refusal.automatic }
@@ -107,6 +132,12 @@ pub fn Mold.set_valve(edit self, name: Str, is_open: Bool) {
     vent = @layout.vents.find_where(each => each.name == name) else fail Refusal.no_valve
     @vent_is_open[vent] = is_open
   }
+}
+
+spec fn is_worked(valves: [Fitting], was: [Bool], now: [Bool], name: Str, is_open: Bool) -> Bool {
+  valves.find_where(valve => valve.name == name) is some(index)
+    and index < was.size
+    and now == was.with_item_at(index, is_open)
 }
 
 fn Mold.set_inlet(edit self, inlet: Int, is_open: Bool) {

@@ -58,6 +58,29 @@ test "a puncture voids a test, even in its last second, and patching sound film 
   expect mold.leak_test == :untested
 }
 
+test "a new rate for a leak, or a patch, voids a pass, and the same rate doesn't" {
+  var mold = plank()
+  mold.set_leak(3, 3, 30)
+  mold.run_leak_test()
+  mold.set_leak(3, 3, 30)
+  expect mold.leak_test == :passed(300)
+
+  mold.set_leak(3, 3, each(20_000, 31, 29, none))
+  expect mold.leak_test == :untested
+  expect mold.set_valve("root", true) fails :untested
+}
+
+test "a second test sets a pass aside, and no inlet opens until it has passed too" {
+  var mold = plank()
+  mold.run_leak_test()
+  mold.start_leak_test()
+  mold.run(419)
+  expect mold.set_valve("root", true) fails :untested
+
+  mold.tick()
+  expect mold.set_valve("root", true) succeeds
+}
+
 // Tests the mold and opens an inlet.
 fn infusing(take mold: Mold, inlet: Str) -> Mold {
   mold.run_leak_test()
