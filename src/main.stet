@@ -7,8 +7,14 @@ import net
 import tasks
 import server/listener
 import ./clock
+import ./mold { Mold }
+import ./resin { Resin }
 import ./state { Shared }
 import ./talk
+
+// Resin enters and leaves the cloth only in the one function whose claims tie that to the valves.
+claim never uses Resin.draw except [Mold.move_resin]
+claim never uses Resin.bleed except [Mold.move_resin]
 
 data Options is cli.Cli {
   listen: net.Address,  // where clients connect

@@ -155,6 +155,15 @@ pub fn Mold.tick(edit self) {
   claim if old @has_set() { identical(@resin, old @resin) }
   claim if not @inlet_is_open.has(true) { @resin.drawn == old @resin.drawn }
 
+  // A closed valve passes nothing, whatever the others are doing.
+  claim every inlet, is_open in @inlet_is_open {
+    is_open or @resin.inlet_hoses.get(inlet) == (old @resin).inlet_hoses.get(inlet)
+  }
+
+  claim every vent, is_open in @vent_is_open {
+    is_open or resin.is_vent_untouched(old @resin, @resin, vent)
+  }
+
   // Only automatic control opens an inlet, and a later one only if its cloth was already full.
   claim @inlet_is_open.size == old @inlet_is_open.size
   claim every inlet in 0..@inlet_is_open.size {
@@ -211,6 +220,16 @@ fn Mold.advance_leak_test(edit self) {
 }
 
 fn Mold.move_resin(edit self) {
+  // A full hose doesn't show what goes through it, so these are about each call. Resin enters only
+  // at an open inlet's own cell, and leaves only at an open vent's.
+  claim before Resin.draw(_, inlet, cell, _) {
+    (old @inlet_is_open).get(inlet) == true and (old @layout).inlets.get(inlet)?.cell == cell
+  }
+
+  claim before Resin.bleed(_, cell, vent, _) {
+    (old @vent_is_open).get(vent) == true and (old @layout).vents.get(vent)?.cell == cell
+  }
+
   age = @resin_age else return
   fluidity = flow.fluidity(age, @layout.gel_time)
   for index, inlet in @layout.inlets {

@@ -175,6 +175,28 @@ test "resin that passes an open vent ends in its trap, and closed valves pass no
   expect (mold.resin.drawn, mold.resin.traps) == (before.drawn, before.traps)
 }
 
+test "a closed valve passes nothing while others are open" {
+  var mold = Mold(layout_of("{sheet(6, 1)}inlet in 0 0;inlet spare 1 0;vent shut 2 0;vent out 5 0"))
+  mold.set_valve("shut", false)
+  mold = infusing(mold, "in")
+  mold.run(2_000)
+  expect mold.resin.inlet_hoses == [500_000, 0]
+  expect mold.resin.vent_hoses == [0, 500_000] and mold.resin.traps[0] == 0
+}
+
+test "an inlet whose hose is full draws no more once it's closed, though another is open" {
+  var mold = Mold(layout_of("{sheet(9, 1)}inlet a 0 0;inlet b 8 0;vent out 4 0"))
+  mold = infusing(mold, "a")
+  mold.run(30)
+  expect mold.resin.inlet_hoses == [500_000, 0]
+
+  mold.set_valve("a", false)
+  mold.set_valve("b", true)
+  left_half = mold.resin.cloth[..4].sum()
+  mold.run(30)
+  expect mold.resin.cloth[..4].sum() == left_half and mold.resin.cloth[8] > 0
+}
+
 test "the resin ages from the first opening, and once it has set nothing can be changed" {
   var mold = infusing(strip(gel_time: 100), "in")
   mold.run(50)

@@ -22,6 +22,11 @@ pub type Resin {
   claim every amount in @inlet_hoses { 0 <= amount <= hose_capacity }
   claim every amount in @vent_hoses { 0 <= amount <= hose_capacity }
 
+pub spec fn is_vent_untouched(was: Resin, now: Resin, vent: Int) -> Bool {
+  now.vent_hoses.get(vent) == was.vent_hoses.get(vent)
+    and now.traps.get(vent) == was.traps.get(vent)
+}
+
 pub fn Resin.new(layout: Layout) -> Resin {
   claim result.drawn == 0
 
