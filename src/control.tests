@@ -74,6 +74,21 @@ test "automatic control carries on from wherever an operator has left the front"
   }
 }
 
+test "wherever an operator has wetted the cloth, the first inlet waits for resin" {
+  for cell in 1..12 {
+    var mold =
+      Mold(layout_of("{sheet(4, 3)}inlet first 0 0;inlet other {cell % 4} {cell / 4};vent out 0 0"))
+    mold.start_leak_test()
+    run(edit mold, 420)
+    mold.set_valve("other", true)
+    while not mold.resin.is_wet(cell) { mold.tick() }
+
+    mold.set_mode(:auto)
+    mold.tick()
+    expect mold.inlet_is_open == [false, true]
+  }
+}
+
 test "automatic control closes a vent once resin shows in its trap" {
   var mold = Mold(layout_of("{sheet(20, 1)}inlet in 0 0;vent near 2 0;vent far 19 0"))
   mold.set_mode(:auto)

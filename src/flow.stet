@@ -2,7 +2,7 @@
 // pressure and the cloth's permeability, and falls as the resin thickens.
 import ./air { Air, atmosphere, full_vacuum }
 import ./layout { Layout }
-import ./resin { Resin }
+import ./resin { Resin, only_soaks }
 
 // How freely the resin flows, in thousandths of how it did when fresh.
 const fresh = 1_000
@@ -49,6 +49,9 @@ pub fn feed(edit resin: Resin, air: Air, inlet: Int, cell: Int, fluidity: Fluidi
 // Every cell's pressure is read before any resin moves, so that no direction is favored.
 pub fn spread(edit resin: Resin, air: Air, layout: Layout, fluidity: Fluidity) {
   claim resin.drawn == old resin.drawn
+  claim only_soaks(old resin, resin)
+  claim resin.inlet_hoses == old resin.inlet_hoses
+  claim resin.vent_hoses == old resin.vent_hoses and resin.traps == old resin.traps
 
   grid = layout.grid
   was_wet = List.filled_by(grid.size(), cell => resin.is_wet(cell))

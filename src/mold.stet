@@ -5,7 +5,7 @@ import ./flow { Fluidity }
 import ./layout { Fitting, Layout }
 import ./leak_test { LeakTest }
 import ./refusal { Refusal }
-import ./resin { Resin }
+import ./resin { Resin, only_soaks, wet_at }
 
 pub type Mode = manual | auto
 
@@ -25,6 +25,17 @@ pub type Mold {
   claim if @resin_age is not none { @leak_test is :passed(_) }
   claim if @resin_age is none {
     @resin.drawn == 0 and every is_open in @inlet_is_open { not is_open }
+  }
+
+  // Wet cloth stays wet.
+  claim every pub method { only_soaks(old @resin, @resin) }
+
+  // So that a new command can't go around the claims on `tick` and `set_valve`, no other method
+  // moves resin or works a valve.
+  claim every pub method { identical(@layout, old @layout) }
+  claim every pub method except [tick] { identical(@resin, old @resin) and @time == old @time }
+  claim every pub method except [tick, set_valve] {
+    @inlet_is_open == old @inlet_is_open and @vent_is_open == old @vent_is_open
   }
 
 pub fn Mold.new(take layout: Layout) -> Mold {
@@ -172,7 +183,12 @@ pub fn Mold.tick(edit self) {
     }
   }
 
-  // And it never leaves such an inlet closed while there's still cloth to wet.
+  // The first inlet has to wait too, once any cloth is wet.
+  claim if @inlet_is_open.first() == true and (old @inlet_is_open).first() == false {
+    was_reached(old self, 0) or every cell in 0..@resin.pores.size { not wet_at(old @resin, cell) }
+  }
+
+  // It never leaves an inlet closed that resin has reached, while there's still cloth to wet.
   claim if old (@mode is :auto
       and @leak_test is :passed(_)
       and not @has_set()

@@ -22,6 +22,25 @@ pub type Resin {
   claim every amount in @inlet_hoses { 0 <= amount <= hose_capacity }
   claim every amount in @vent_hoses { 0 <= amount <= hose_capacity }
 
+  // Wet cloth stays wet.
+  claim @cloth.size == @pores.size
+  claim every method { only_soaks(old self, self) }
+
+// These two say for claims what `is_wet` and `is_dry` say for code, and are false off the grid.
+pub spec fn wet_at(resin: Resin, cell: Int) -> Bool {
+  0 <= cell < resin.pores.size and resin.pores[cell] > 0 and resin.cloth[cell] >= resin.pores[cell]
+}
+
+pub spec fn dry_at(resin: Resin, cell: Int) -> Bool {
+  0 <= cell < resin.pores.size and resin.cloth[cell] < resin.pores[cell]
+}
+
+// No resin has left the pores of any cell.
+pub spec fn only_soaks(was: Resin, now: Resin) -> Bool {
+  now.pores == was.pores
+    and every cell in 0..was.pores.size { now.cloth[cell] >= min(was.cloth[cell], was.pores[cell]) }
+}
+
 pub spec fn is_vent_untouched(was: Resin, now: Resin, vent: Int) -> Bool {
   now.vent_hoses.get(vent) == was.vent_hoses.get(vent)
     and now.traps.get(vent) == was.traps.get(vent)
