@@ -54,6 +54,8 @@ pub type Air {
 }
 
 pub fn Air.new(grid: Grid, resin: Resin) -> Air {
+  proved require resin.pores.size == grid.size()
+
   pockets = regions.find_dry(grid, resin).map(cells => Pocket(cells, resin, atmosphere))
   Air { pocket_of: index_by_cell(grid, pockets), pockets }
 }
@@ -111,6 +113,8 @@ pub fn Air.exchange(edit self, pumped_cells: [Size]) {
 
 // Call this after resin has moved. It squeezes the pockets, and divides any that the resin has cut.
 pub fn Air.make_way(edit self, grid: Grid, resin: Resin) {
+  proved require resin.pores.size == grid.size()
+
   for edit pocket in @pockets {
     pocket.volume = room_for_air(pocket.cells, resin)
     pocket.set_air(pocket.air)

@@ -36,6 +36,13 @@ pub fn Grid.cloth_at(self, x: Int, y: Int) -> Size {
 
 pub fn Grid.position(self, cell: Int) -> (Int, Int) { (cell % @width, cell / @width) }
 
+// Whether two cells are side by side in a row, or one is just above the other.
+pub spec fn touches(grid: Grid, a: Int, b: Int) -> Bool {
+  0 <= a < grid.thickness.size
+    and 0 <= b < grid.thickness.size
+    and ((a - b).abs() == grid.width or ((a - b).abs() == 1 and a / grid.width == b / grid.width))
+}
+
 // Visits the cells that share a side with this one. Nothing flows across a corner.
 pub fn Grid.each_neighbor(self, cell: Size, visit: fn(Size)) {
   x = cell % @width

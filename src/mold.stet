@@ -27,6 +27,12 @@ pub type Mold {
     @resin.drawn == 0 and every is_open in @inlet_is_open { not is_open }
   }
 
+  // Resin can wet just the cells that have cloth.
+  claim @resin.pores.size == @layout.grid.size()
+  claim every cell, thickness in @layout.grid.thickness {
+    (@resin.pores[cell] > 0) == (thickness > 0)
+  }
+
   // Wet cloth stays wet.
   claim every pub method { only_soaks(old @resin, @resin) }
 
