@@ -1,8 +1,8 @@
 // The air that's left in the dry cloth. Each dry region holds one pocket of it. A pocket with an
 // open vent is pumped down, and any other is squeezed by the resin until it pushes back as hard.
 import ./grid { Grid }
-import ./regions
-import ./resin { Resin }
+import ./regions { are_dry_regions }
+import ./resin { Resin, only_soaks }
 
 // Pressures are absolute, in pascals.
 pub const atmosphere = 100_000
@@ -52,15 +52,38 @@ pub type Air {
   pub readonly leaks: Map<Int, LeakRate> = Map(),  // By cell. Resin plugs a leak by wetting it.
   pocket_of: List<Int?>,                           // Each dry cell's place in `pockets`.
 }
+  claim is_index(@pocket_of, @regions())
+  claim every method except [make_way] { @regions() == old @regions() }
+
+// Each pocket's cells.
+pub spec fn Air.regions(self) -> [List<Size>] { @pockets.map(pocket => pocket.cells) }
+
+spec fn is_index(pocket_of: [Int?], regions: [List<Size>]) -> Bool {
+  (every index, cells in regions {
+    every cell in cells { cell < pocket_of.size and pocket_of[cell] == index }
+  })
+    and every cell, place in pocket_of {
+      if place is some(index) { 0 <= index < regions.size and regions[index].has(cell) }
+    }
+}
 
 pub fn Air.new(grid: Grid, resin: Resin) -> Air {
   proved require resin.pores.size == grid.size()
+  claim are_dry_regions(grid, resin, result.regions())
 
   pockets = regions.find_dry(grid, resin).map(cells => Pocket(cells, resin, atmosphere))
   Air { pocket_of: index_by_cell(grid, pockets), pockets }
 }
 
 fn index_by_cell(grid: Grid, pockets: [Pocket]) -> List<Int?> {
+  proved require every j in 0..pockets.size {
+    every i in 0..j {
+      every cell in pockets[i].cells { not pockets[j].cells.has(cell) }
+    }
+  }
+
+  claim is_index(result, pockets.map(pocket => pocket.cells))
+
   var pocket_of: List<Int?> = List.filled(grid.size(), none)
   for index, pocket in pockets {
     for cell in pocket.cells { pocket_of[cell] = index }
@@ -114,13 +137,30 @@ pub fn Air.exchange(edit self, pumped_cells: [Size]) {
 // Call this after resin has moved. It squeezes the pockets, and divides any that the resin has cut.
 pub fn Air.make_way(edit self, grid: Grid, resin: Resin) {
   proved require resin.pores.size == grid.size()
+  claim identical(@leaks, old @leaks)
+  claim every was: Resin {
+    if only_soaks(was, resin) and are_dry_regions(grid, was, old @regions()) {
+      are_dry_regions(grid, resin, @regions())
+    }
+  }
 
   for edit pocket in @pockets {
     pocket.volume = room_for_air(pocket.cells, resin)
     pocket.set_air(pocket.air)
   }
 
-  if not @pockets.any(pocket => pocket.cells.any(cell => resin.is_wet(cell))) { return }
+  if not @pockets.any(pocket => pocket.cells.any(cell => resin.is_wet(cell))) {
+    prove @regions() == old @regions()
+    prove every was: Resin {
+      if only_soaks(was, resin) and are_dry_regions(grid, was, @regions()) {
+        are_dry_regions(grid, resin, @regions())
+      }
+    } by {
+      regions.still_dry(grid, was, resin, @regions())
+    }
+
+    return
+  }
 
   pockets = regions.find_dry(grid, resin).map(cells => {
     pressure = @pressure_at(cells[0]) else panic("wet cloth never dries out")

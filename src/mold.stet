@@ -5,6 +5,7 @@ import ./flow { Fluidity }
 import ./layout { Fitting, Layout }
 import ./leak_test { LeakTest }
 import ./refusal { Refusal }
+import ./regions { are_dry_regions }
 import ./resin { Resin, only_soaks, wet_at }
 
 pub type Mode = manual | auto
@@ -32,6 +33,9 @@ pub type Mold {
   claim every cell, thickness in @layout.grid.thickness {
     (@resin.pores[cell] > 0) == (thickness > 0)
   }
+
+  // The pockets of air are just the regions of dry cloth.
+  claim are_dry_regions(@layout.grid, @resin, @air.regions())
 
   // Wet cloth stays wet.
   claim every pub method { only_soaks(old @resin, @resin) }
@@ -255,11 +259,15 @@ fn Mold.move_resin(edit self) {
   age = @resin_age else return
   fluidity = flow.fluidity(age, @layout.gel_time)
   for index, inlet in @layout.inlets {
+    invariant only_soaks(old @resin, @resin)
+
     if @inlet_is_open[index] { flow.feed(edit @resin, @air, index, inlet.cell, fluidity) }
   }
 
   flow.spread(edit @resin, @air, @layout, fluidity)
   for index, vent in @layout.vents {
+    invariant only_soaks(old @resin, @resin)
+
     if @vent_is_open[index] { flow.drain(edit @resin, index, vent.cell, fluidity) }
   }
 

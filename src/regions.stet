@@ -1,6 +1,6 @@
 // Divides the dry cloth into regions. Air moves freely within a region, and can't cross wet cloth.
 import ./grid { Grid, touches }
-import ./resin { Resin, dry_at }
+import ./resin { Resin, dry_at, only_soaks, wet_at }
 
 // Each cell touches an earlier one, so air can get from any of them to any other.
 pub spec fn is_connected(grid: Grid, cells: [Size]) -> Bool {
@@ -9,29 +9,51 @@ pub spec fn is_connected(grid: Grid, cells: [Size]) -> Bool {
   }
 }
 
+spec fn are_apart(grid: Grid, first: [Size], second: [Size]) -> Bool {
+  every a in first {
+    every b in second { a != b and not touches(grid, a, b) }
+  }
+}
+
+// The regions hold every dry cell once, and nothing else. Each is in one piece, and is apart from
+// all the others.
+pub spec fn are_dry_regions(grid: Grid, resin: Resin, regions: [List<Size>]) -> Bool {
+  opaque
+
+  (every region in regions {
+    every cell in region { dry_at(resin, cell) }
+  })
+    and (every cell in 0..grid.size() {
+      if dry_at(resin, cell) {
+        any region in regions { region.has(cell) }
+      }
+    })
+    and regions.sum(region => region.size)
+      == range_list(0, grid.size()).count(cell => dry_at(resin, cell))
+    and (every region in regions { is_connected(grid, region) })
+    and (every j in 0..regions.size {
+      every i in 0..j { are_apart(grid, regions[i], regions[j]) }
+    })
+}
+
+// The regions are as they were for as long as none of their cells has been wetted.
+pub proof fn still_dry(grid: Grid, was: Resin, now: Resin, regions: [List<Size>]) {
+  require are_dry_regions(grid, was, regions), only_soaks(was, now), was.pores.size == grid.size()
+  require every region in regions {
+    every cell in region { not wet_at(now, cell) }
+  }
+
+  claim are_dry_regions(grid, now, regions)
+
+  prove every cell in 0..grid.size() { dry_at(was, cell) == dry_at(now, cell) }
+
+  count_same(range_list(0, grid.size()), cell => dry_at(was, cell), cell => dry_at(now, cell))
+}
+
 // Returns each region's cells. A region begins with its lowest cell, and they're in that order.
 pub fn find_dry(grid: Grid, resin: Resin) -> List<List<Size>> {
   proved require resin.pores.size == grid.size()
-
-  // The regions hold every dry cell once, and nothing else.
-  claim every region in result {
-    every cell in region { dry_at(resin, cell) }
-  }
-
-  claim every cell in 0..grid.size() {
-    if dry_at(resin, cell) {
-      any region in result { region.has(cell) }
-    }
-  }
-
-  claim result.sum(region => region.size)
-    == range_list(0, grid.size()).count(cell => dry_at(resin, cell))
-
-  // Each is in one piece, and is apart from all the others.
-  claim every region in result { is_connected(grid, region) }
-  claim every j in 0..result.size {
-    every i in 0..j { are_apart(grid, result[i], result[j]) }
-  }
+  claim are_dry_regions(grid, resin, result)
 
   var unclaimed = List.filled_by(grid.size(), cell => resin.is_dry(cell))
   var regions = List<List<Size>>()
@@ -65,12 +87,6 @@ pub fn find_dry(grid: Grid, resin: Resin) -> List<List<Size>> {
   }
 
   regions
-}
-
-pub spec fn are_apart(grid: Grid, first: [Size], second: [Size]) -> Bool {
-  every a in first {
-    every b in second { a != b and not touches(grid, a, b) }
-  }
 }
 
 // None of these cells is unclaimed, and nor is any that touches one.
