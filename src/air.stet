@@ -108,6 +108,8 @@ pub fn Air.set_leak(edit self, cell: Int, leak_rate: LeakRate?) {
 
 // Returns the pockets that hold none of these cells.
 pub fn Air.cut_off_from(self, vent_cells: [Size]) -> List<Pocket> {
+  claim result == @pockets.filter(pocket => not vent_cells.any(cell => pocket.cells.has(cell)))
+
   vented = @pockets_at(vent_cells)
   var islands = List<Pocket>()
   for index, pocket in @pockets {
@@ -118,6 +120,10 @@ pub fn Air.cut_off_from(self, vent_cells: [Size]) -> List<Pocket> {
 }
 
 fn Air.pockets_at(self, cells: [Size]) -> Set<Int> {
+  claim every index, pocket in @pockets {
+    result.has(index) == cells.any(cell => pocket.cells.has(cell))
+  }
+
   Set.of(cells.filter_map(cell => @pocket_of[cell]))
 }
 

@@ -2,11 +2,12 @@
 import ./air { Air, LeakRate, Pocket }
 import ./control
 import ./flow { Fluidity }
+import ./grid { touches }
 import ./layout { Fitting, Layout }
 import ./leak_test { LeakTest }
 import ./refusal { Refusal }
 import ./regions { are_dry_regions }
-import ./resin { Resin, only_soaks, wet_at }
+import ./resin { Resin, dry_at, only_soaks, wet_at }
 
 pub type Mode = manual | auto
 
@@ -26,6 +27,9 @@ pub type Mold {
   claim if @resin_age is not none { @leak_test is :passed(_) }
   claim if @resin_age is none {
     @resin.drawn == 0 and every is_open in @inlet_is_open { not is_open }
+  }
+  claim if @resin_age is none {
+    every amount in @resin.cloth { amount == 0 }
   }
 
   // Resin can wet just the cells that have cloth.
@@ -62,11 +66,29 @@ pub fn Mold.new(take layout: Layout) -> Mold {
 
 pub fn Mold.has_set(self) -> Bool { @resin_age is some(age) and age >= @layout.gel_time }
 
-pub fn Mold.is_all_wet(self) -> Bool { @air.pockets.is_empty() }
+pub fn Mold.is_all_wet(self) -> Bool {
+  claim result == every cell in 0..@resin.pores.size { not dry_at(@resin, cell) }
+
+  @air.pockets.is_empty()
+}
+
+pub fn Mold.dry_cell_count(self) -> Int {
+  claim result == range_list(0, @resin.pores.size).count(cell => dry_at(@resin, cell))
+
+  @air.pockets.sum(pocket => pocket.cells.size)
+}
+
+pub fn Mold.wet_cell_count(self) -> Int {
+  claim result == range_list(0, @resin.pores.size).count(cell => wet_at(@resin, cell))
+
+  @layout.grid.thickness.count(thickness => thickness > 0) - @dry_cell_count()
+}
 
 pub fn Mold.fluidity(self) -> Fluidity? { flow.fluidity(try @resin_age, @layout.gel_time) }
 
 pub fn Mold.open_vent_cells(self) -> List<Size> {
+  claim every cell: Size { result.has(cell) == has_open_vent(self, cell) }
+
   var cells = List<Size>()
   for index, vent in @layout.vents {
     if @vent_is_open[index] { cells.push(vent.cell) }
@@ -75,23 +97,45 @@ pub fn Mold.open_vent_cells(self) -> List<Size> {
   cells
 }
 
+spec fn has_open_vent(mold: Mold, cell: Int) -> Bool {
+  any index, vent in mold.layout.vents {
+    vent.cell == cell and mold.vent_is_open.get(index) == true
+  }
+}
+
 // The dry regions that are cut off from every open vent.
-pub fn Mold.islands(self) -> List<Pocket> { @air.cut_off_from(@open_vent_cells()) }
+pub fn Mold.islands(self) -> List<Pocket> {
+  claim result
+    == @air.pockets.filter(pocket => not pocket.cells.any(cell => has_open_vent(self, cell)))
+
+  @air.cut_off_from(@open_vent_cells())
+}
 
 // The wet cells that touch dry cloth.
 pub fn Mold.front(self) -> List<Size> {
+  claim every cell: Size { result.has(cell) == is_on_front(self, cell) }
+
   var cells = List<Size>()
   for cell in 0..@layout.grid.size() {
+    invariant every each: Size { cells.has(each) == (each < cell and is_on_front(self, each)) }
+
     if not @resin.is_wet(cell) { continue }
     var touches_dry = false
     @layout.grid.each_neighbor(cell, neighbor => {
       if @resin.is_dry(neighbor) { touches_dry = true }
     })
 
+    prove touches_dry == is_on_front(self, cell)
     if touches_dry { cells.push(cell) }
   }
 
   cells
+}
+
+spec fn is_on_front(mold: Mold, cell: Int) -> Bool {
+  wet_at(mold.resin, cell) and any near in 0..mold.resin.pores.size {
+    touches(mold.layout.grid, cell, near) and dry_at(mold.resin, near)
+  }
 }
 
 // ## What an operator does
@@ -208,6 +252,18 @@ pub fn Mold.tick(edit self) {
     }
   }
 
+  // It starts the infusion on cloth that's all dry, and closes every valve once it's all wet.
+  claim if old (@mode is :auto
+      and @leak_test is :passed(_)
+      and @resin_age is none
+      and not @is_all_wet()) {
+    @inlet_is_open.first() != false
+  }
+
+  claim if old (@mode is :auto and not @has_set() and @is_all_wet()) {
+    not @inlet_is_open.has(true) and not @vent_is_open.has(true)
+  }
+
   @time += 1
   if @has_set() { return }
   if @mode is :auto { @run_control() }
@@ -246,6 +302,8 @@ fn Mold.advance_leak_test(edit self) {
 }
 
 fn Mold.move_resin(edit self) {
+  claim if not @inlet_is_open.has(true) { @resin.drawn == old @resin.drawn }
+
   // A full hose doesn't show what goes through it, so these are about each call. Resin enters only
   // at an open inlet's own cell, and leaves only at an open vent's.
   claim before Resin.draw(_, inlet, cell, _) {

@@ -35,11 +35,9 @@ fn position(mold: Mold, cell: Int) -> Text {
 }
 
 fn status(mold: Mold, pace: Int) -> Text {
-  cloth_cells = mold.layout.grid.thickness.count(thickness => thickness > 0)
-  dry_cells = mold.air.pockets.sum(pocket => pocket.cells.size)
   "ok time={mold.time} pace={pace} mode={mold.mode.name} phase={phase(mold)} {test_fields(mold.leak_test)}"
     + " pressure={or_dash(mold.air.highest_pressure())}"
-    + " wet={cloth_cells - dry_cells} dry={dry_cells} islands={mold.islands().size}"
+    + " wet={mold.wet_cell_count()} dry={mold.dry_cell_count()} islands={mold.islands().size}"
 }
 
 fn phase(mold: Mold) -> Str {
