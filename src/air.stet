@@ -22,6 +22,7 @@ pub type Pocket {
   // pocket's slow changes to rounding.
   air: Int,
 }
+  claim @volume >= 0
 
 fn Pocket.new(take cells: List<Size>, resin: Resin, pressure: Int) -> Pocket {
   volume = room_for_air(cells, resin)
@@ -36,16 +37,74 @@ fn room_for_air(cells: [Size], resin: Resin) -> Int {
 
 pub fn Pocket.pressure(self) -> Int { @air / @volume }
 
+// The pressure, which for claims is defined even if the pocket has no room.
+pub spec fn Pocket.reading(self) -> Int {
+  if @volume == 0 { 0 } else { @air / @volume }
+}
+
+// Whether the pocket is short of a full vacuum by all that leaks of this rate let in during these
+// seconds. A rate is counted only up to 10,000, so that in a test's time it can't fill the pocket.
+spec fn Pocket.shows_leak(self, rate: Int, seconds: Int) -> Bool {
+  60 * @air >= (60 * full_vacuum + min(rate, 10_000) * seconds) * @volume
+}
+
 // Air that's over the atmosphere's pressure lifts the bag and escapes.
 fn Pocket.set_air(edit self, air: Int) { @air = min(air, atmosphere * @volume) }
 
 // A second's pumping closes an eighth of the gap to the best vacuum that the leaks allow.
 fn Pocket.pump(edit self, leak_rate: Int) {
+  proved require leak_rate >= 0
+
+  // Pumping never gets below a full vacuum, and in two minutes it can't hide a leak.
+  claim @cells == old @cells
+  claim every seconds in 0..120 {
+    if (old self).shows_leak(leak_rate, seconds) { @shows_leak(leak_rate, seconds + 1) }
+  }
+
   best = min(full_vacuum + pump_lag_minutes * leak_rate, atmosphere)
-  @set_air((best + (@pressure() - best) * 7 / 8) * @volume)
+  pumped = best + (@pressure() - best) * 7 / 8
+  spec before = self
+  @set_air(pumped * @volume)
+  prove @air == min(pumped, atmosphere) * @volume
+  prove every seconds in 0..120 {
+    if before.shows_leak(leak_rate, seconds) { @shows_leak(leak_rate, seconds + 1) }
+  } by {
+    reading_shows_leak(before, leak_rate, seconds)
+    pump_lags(before.reading(), best, min(leak_rate, 10_000), seconds)
+    reading_shows_leak(self, leak_rate, seconds + 1)
+  }
 }
 
-fn Pocket.leak(edit self, leak_rate: Int) { @set_air(@air + (leak_rate * @volume).ceil_div(60)) }
+// A reading is rounded down, by less than a pascal.
+proof fn reading_shows_leak(pocket: Pocket, rate: Int, seconds: Int) {
+  require pocket.volume > 0, rate >= 0, seconds >= 0
+
+  spec least = 60 * full_vacuum + min(rate, 10_000) * seconds
+  claim if pocket.shows_leak(rate, seconds) { 60 * (pocket.reading() + 1) > least }
+  claim if 60 * pocket.reading() >= least { pocket.shows_leak(rate, seconds) }
+}
+
+proof fn pump_lags(pressure: Int, best: Int, rate: Int, seconds: Int) {
+  require 0 <= rate <= 10_000, 0 <= seconds < 120, best >= full_vacuum + 5 * rate
+  require 60 * (pressure + 1) > 60 * full_vacuum + rate * seconds
+  claim 60 * min(best + (pressure - best) * 7 / 8, atmosphere)
+      >= 60 * full_vacuum + rate * (seconds + 1) by {
+    cases rate <= 1
+    cases rate == 2
+  }
+
+  prove 0 <= rate * seconds <= rate * 119
+}
+
+fn Pocket.leak(edit self, leak_rate: Int) {
+  proved require leak_rate >= 0
+  claim @cells == old @cells
+  claim every seconds in 0..420 {
+    if (old self).shows_leak(leak_rate, seconds) { @shows_leak(leak_rate, seconds + 1) }
+  }
+
+  @set_air(@air + (leak_rate * @volume).ceil_div(60))
+}
 
 pub type Air {
   pub readonly pockets: List<Pocket>,
@@ -57,6 +116,19 @@ pub type Air {
 
 // Each pocket's cells.
 pub spec fn Air.regions(self) -> [List<Size>] { @pockets.map(pocket => pocket.cells) }
+
+// The sum of the rates of the leaks in these cells.
+pub spec fn total_leak(leaks: Map<Int, LeakRate>, cells: [Size]) -> Int {
+  claim result >= 0
+
+  leaks.entry_list()
+    .sum(leak => if cells.any(cell => cell == leak.key) { Int(leak.value) } else { 0 })
+}
+
+// Whether every pocket is short of a full vacuum by all that its leaks let in during these seconds.
+pub spec fn Air.shows_leaks(self, seconds: Int) -> Bool {
+  every pocket in @pockets { pocket.shows_leak(total_leak(@leaks, pocket.cells), seconds) }
+}
 
 spec fn is_index(pocket_of: [Int?], regions: [List<Size>]) -> Bool {
   (every index, cells in regions {
@@ -127,15 +199,46 @@ fn Air.pockets_at(self, cells: [Size]) -> Set<Int> {
   Set.of(cells.filter_map(cell => @pocket_of[cell]))
 }
 
-// Runs for a second, in which air leaks in, and is pumped out at these cells.
-pub fn Air.exchange(edit self, pumped_cells: [Size]) {
-  var leak_rates = List.filled(@pockets.size, 0)
+// How fast air is leaking into each pocket.
+fn Air.leak_rates(self) -> List<Int> {
+  claim result.size == @pockets.size
+  claim every index, pocket in @pockets { result[index] == total_leak(@leaks, pocket.cells) }
+
+  var rates = List.filled(@pockets.size, 0)
   for cell, rate in @leaks {
-    if @pocket_of[cell] is some(index) { leak_rates[index] += rate }
+    if @pocket_of[cell] is some(index) { rates[index] += rate }
   }
 
+  rates
+}
+
+// Runs for a second, in which air leaks in, and is pumped out at these cells.
+pub fn Air.exchange(edit self, pumped_cells: [Size]) {
+  claim every seconds in 0..420 {
+    if (old self).shows_leaks(seconds) and (seconds < 120 or pumped_cells.is_empty()) {
+      @shows_leaks(seconds + 1)
+    }
+  }
+
+  leak_rates = @leak_rates()
   pumped = @pockets_at(pumped_cells)
+  prove if pumped_cells.is_empty() {
+    every index in 0..@pockets.size { not pumped.has(index) }
+  }
+
   for index, edit pocket in @pockets {
+    invariant @pockets.size == old @pockets.size
+    invariant every i in 0..@pockets.size { @pockets[i].cells == (old @pockets)[i].cells }
+    invariant every i in index..@pockets.size { @pockets[i] == (old @pockets)[i] }
+    invariant every i in 0..index {
+      every seconds in 0..420 {
+        if (old @pockets)[i].shows_leak(leak_rates[i], seconds)
+            and (seconds < 120 or pumped_cells.is_empty()) {
+          @pockets[i].shows_leak(leak_rates[i], seconds + 1)
+        }
+      }
+    }
+
     if pumped.has(index) { pocket.pump(leak_rates[index]) } else { pocket.leak(leak_rates[index]) }
   }
 }
