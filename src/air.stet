@@ -42,6 +42,8 @@ pub spec fn Pocket.reading(self) -> Int {
   if @volume == 0 { 0 } else { @air / @volume }
 }
 
+pub spec fn Pocket.has_room(self) -> Bool { @volume > 0 }
+
 // Whether the pocket is short of a full vacuum by all that leaks of this rate let in during these
 // seconds. A rate is counted only up to 10,000, so that in a test's time it can't fill the pocket.
 spec fn Pocket.shows_leak(self, rate: Int, seconds: Int) -> Bool {
@@ -130,6 +132,26 @@ pub spec fn Air.shows_leaks(self, seconds: Int) -> Bool {
   every pocket in @pockets { pocket.shows_leak(total_leak(@leaks, pocket.cells), seconds) }
 }
 
+// What shows after some seconds shows after fewer.
+pub proof fn showed_earlier(air: Air, seconds: Int, earlier: Int) {
+  require air.shows_leaks(seconds), 0 <= earlier <= seconds
+  claim air.shows_leaks(earlier)
+}
+
+// A bag that loses little in seven minutes has only small leaks.
+pub proof fn leaks_are_small(air: Air, loss: Int) {
+  require air.shows_leaks(420), loss <= 1_000
+  require every pocket in air.pockets {
+    pocket.has_room() and pocket.reading() <= full_vacuum + loss
+  }
+
+  claim every cells in air.regions() { 7 * total_leak(air.leaks, cells) <= loss }
+
+  prove every pocket in air.pockets { 7 * total_leak(air.leaks, pocket.cells) <= loss } by {
+    reading_shows_leak(pocket, total_leak(air.leaks, pocket.cells), 420)
+  }
+}
+
 spec fn is_index(pocket_of: [Int?], regions: [List<Size>]) -> Bool {
   (every index, cells in regions {
     every cell in cells { cell < pocket_of.size and pocket_of[cell] == index }
@@ -142,6 +164,7 @@ spec fn is_index(pocket_of: [Int?], regions: [List<Size>]) -> Bool {
 pub fn Air.new(grid: Grid, resin: Resin) -> Air {
   proved require resin.pores.size == grid.size()
   claim are_dry_regions(grid, resin, result.regions())
+  claim result.shows_leaks(0)
 
   pockets = regions.find_dry(grid, resin).map(cells => Pocket(cells, resin, atmosphere))
   Air { pocket_of: index_by_cell(grid, pockets), pockets }
@@ -168,10 +191,20 @@ fn index_by_cell(grid: Grid, pockets: [Pocket]) -> List<Int?> {
 pub fn Air.pressure_at(self, cell: Int) -> Int? { @pockets[try @pocket_of[cell]].pressure() }
 
 // The pressure of the pocket with the worst vacuum, or none once all of the cloth is wet.
-pub fn Air.highest_pressure(self) -> Int? { @pockets.map(pocket => pocket.pressure()).max() }
+pub fn Air.highest_pressure(self) -> Int? {
+  claim (result is none) == @pockets.is_empty()
+  claim if result is some(highest) {
+    (every pocket in @pockets { pocket.has_room() and pocket.reading() <= highest })
+      and any pocket in @pockets { pocket.reading() == highest }
+  }
+
+  @pockets.map(pocket => pocket.pressure()).max()
+}
 
 // With no rate, this patches the cell.
 pub fn Air.set_leak(edit self, cell: Int, leak_rate: LeakRate?) {
+  claim if (old self).shows_leaks(0) { @shows_leaks(0) }
+
   match leak_rate {
     some(rate) => @leaks[cell] = rate
     none => @leaks.retain((leaking, _) => leaking != cell)

@@ -32,6 +32,15 @@ pub type Mold {
     every amount in @resin.cloth { amount == 0 }
   }
 
+  // A pass is true of the bag as it is now. Until the infusion begins, the leaks in each piece of
+  // cloth add up to no more than would lose 1,000 Pa in the test's seven minutes.
+  claim if @resin_age is none and @leak_test is :passed(loss) {
+    loss <= 1_000
+      and every cells in @air.regions() { 7 * air.total_leak(@air.leaks, cells) <= loss }
+  }
+  claim if @resin_age is none { @air.shows_leaks(0) }
+  claim if @leak_test is :running(seconds) { 0 <= seconds < 420 and @air.shows_leaks(seconds) }
+
   // Resin can wet just the cells that have cloth.
   claim @resin.pores.size == @layout.grid.size()
   claim every cell, thickness in @layout.grid.thickness {
@@ -45,9 +54,13 @@ pub type Mold {
   claim every pub method { only_soaks(old @resin, @resin) }
 
   // So that a new command can't go around the claims on `tick` and `set_valve`, no other method
-  // moves resin or works a valve.
+  // moves resin, works a valve or passes a test, and only `set_leak` changes the bag.
   claim every pub method { identical(@layout, old @layout) }
   claim every pub method except [tick] { identical(@resin, old @resin) and @time == old @time }
+  claim every pub method except [tick] {
+    if @leak_test is :passed(_) { @leak_test == old @leak_test }
+  }
+  claim every pub method except [set_leak] { identical(@air.leaks, old @air.leaks) }
   claim every pub method except [tick, set_valve] {
     @inlet_is_open == old @inlet_is_open and @vent_is_open == old @vent_is_open
   }
@@ -220,14 +233,17 @@ pub fn Mold.tick(edit self) {
   claim if old @has_set() { identical(@resin, old @resin) }
   claim if not @inlet_is_open.has(true) { @resin.drawn == old @resin.drawn }
 
-  // A closed valve passes nothing, whatever the others are doing.
-  claim every inlet, is_open in @inlet_is_open {
-    is_open or @resin.inlet_hoses.get(inlet) == (old @resin).inlet_hoses.get(inlet)
+  // A test runs for 420 seconds, and then passes just if all of the bag is at 11 kPa or less.
+  claim if old @leak_test is :running(seconds) and seconds < 419 {
+    @leak_test == :running(seconds + 1)
   }
 
-  claim every vent, is_open in @vent_is_open {
-    is_open or resin.is_vent_untouched(old @resin, @resin, vent)
+  claim if old @leak_test is not :passed(_) {
+    (@leak_test is :passed(_)) == (old @leak_test == :running(419) and is_under_vacuum(@air))
   }
+
+  // A closed valve passes nothing, whatever the others are doing.
+  claim closed_valves_passed_nothing(old @resin, self)
 
   // Only automatic control opens an inlet, and a later one only if its cloth was already full.
   claim @inlet_is_open.size == old @inlet_is_open.size
@@ -270,9 +286,31 @@ pub fn Mold.tick(edit self) {
 
   pumped_cells = if @leak_test.is_holding() { [] } else { @open_vent_cells() }
   @air.exchange(pumped_cells)
+  spec tested = if @leak_test is :running(seconds) { seconds } else { 0 }
+  prove if @resin_age is none { @air.shows_leaks(tested) and @air.shows_leaks(0) } by {
+    air.showed_earlier(@air, tested + 1, tested)
+    air.showed_earlier(@air, tested + 1, 0)
+  }
+
   @advance_leak_test()
   @move_resin()
   @record_arrivals()
+}
+
+spec fn closed_valves_passed_nothing(was: Resin, mold: Mold) -> Bool {
+  now = mold.resin
+  (every inlet, is_open in mold.inlet_is_open {
+    is_open or now.inlet_hoses.get(inlet) == was.inlet_hoses.get(inlet)
+  })
+    and every vent, is_open in mold.vent_is_open {
+      is_open
+        or (now.vent_hoses.get(vent) == was.vent_hoses.get(vent)
+          and now.traps.get(vent) == was.traps.get(vent))
+    }
+}
+
+spec fn is_under_vacuum(air: Air) -> Bool {
+  every pocket in air.pockets { pocket.reading() <= 11_000 }
 }
 
 spec fn was_reached(mold: Mold, inlet: Int) -> Bool {
@@ -296,13 +334,32 @@ fn Mold.run_control(edit self) {
 }
 
 fn Mold.advance_leak_test(edit self) {
+  proved require if @leak_test is :running(seconds) { @air.shows_leaks(seconds + 1) }
+  claim identical(self, Mold { ..old self, leak_test: @leak_test })
+  claim match old @leak_test {
+    :running(419) => (@leak_test is :passed(_)) == is_under_vacuum(@air)
+    :running(seconds) => @leak_test == :running(seconds + 1)
+    else => @leak_test == old @leak_test
+  }
+
   :running(seconds) = @leak_test else return
   pressure = @air.highest_pressure() else panic("a test is only run on dry cloth")
   @leak_test = leak_test.after_second(seconds, pressure)
+  prove if @leak_test is :passed(_) {
+    every cells in @air.regions() {
+      7 * air.total_leak(@air.leaks, cells) <= pressure - air.full_vacuum
+    }
+  } by {
+    air.leaks_are_small(@air, pressure - air.full_vacuum)
+  }
 }
 
 fn Mold.move_resin(edit self) {
+  claim if old @resin_age is none { identical(self, old self) }
+  claim identical(self, Mold { ..old self, resin: @resin, air: @air, resin_age: @resin_age })
+  claim identical(@air.leaks, old @air.leaks) and only_soaks(old @resin, @resin)
   claim if not @inlet_is_open.has(true) { @resin.drawn == old @resin.drawn }
+  claim closed_valves_passed_nothing(old @resin, self)
 
   // A full hose doesn't show what goes through it, so these are about each call. Resin enters only
   // at an open inlet's own cell, and leaves only at an open vent's.

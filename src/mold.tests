@@ -40,6 +40,29 @@ test "the test allows leaks of 100 pascals a minute in all, and no more" {
   expect mold.leak_test == :passed(600)
 }
 
+test "a bag that's punctured under vacuum, and tested with its vents closed, may leak 142" {
+  for (rate, verdict) in [(142, LeakTest.passed(994)), (143, :failed(1_001))] {
+    var mold = plank()
+    mold.run(120)
+    mold.set_valve("tip", false)
+    mold.set_leak(3, 3, rate)
+    mold.run_leak_test()
+    expect mold.leak_test == verdict
+  }
+}
+
+test "the test judges each piece of cloth by its own leaks, and reports the worst" {
+  var mold = Mold(layout_of("row 4 4 0 4;inlet in 0 0;vent a 1 0;vent b 3 0"))
+  mold.set_leak(0, 0, 80)
+  mold.set_leak(3, 0, 90)
+  mold.run_leak_test()
+  expect mold.leak_test == :passed(900)
+
+  mold.set_leak(each(0, 3), 0, 101)
+  mold.run_leak_test()
+  expect mold.leak_test == :failed(1_010)
+}
+
 test "a piece of cloth with no vent fails the test" {
   var mold = Mold(layout_of("row 4 4 0 4;inlet in 0 0;vent out 1 0"))
   mold.run_leak_test()

@@ -41,11 +41,6 @@ pub spec fn only_soaks(was: Resin, now: Resin) -> Bool {
     and every cell in 0..was.pores.size { now.cloth[cell] >= min(was.cloth[cell], was.pores[cell]) }
 }
 
-pub spec fn is_vent_untouched(was: Resin, now: Resin, vent: Int) -> Bool {
-  now.vent_hoses.get(vent) == was.vent_hoses.get(vent)
-    and now.traps.get(vent) == was.traps.get(vent)
-}
-
 pub fn Resin.new(layout: Layout) -> Resin {
   claim result.drawn == 0
 
