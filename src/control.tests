@@ -89,6 +89,14 @@ test "wherever an operator has wetted the cloth, the first inlet waits for resin
   }
 }
 
+test "automatic control reopens a vent that an operator closed, and watches each vent's own trap" {
+  var mold = Mold(layout_of("{sheet(20, 1)}inlet in 0 0;vent far 19 0;vent near 2 0"))
+  mold.set_valve("far", false)
+  mold.set_mode(:auto)
+  run(edit mold, 1_000)
+  expect mold.resin.traps[1] > 0 and mold.vent_is_open == [true, false]
+}
+
 test "automatic control closes a vent once resin shows in its trap" {
   var mold = Mold(layout_of("{sheet(20, 1)}inlet in 0 0;vent near 2 0;vent far 19 0"))
   mold.set_mode(:auto)

@@ -26,8 +26,17 @@ pub fn Grid.height(self) -> Int { @size() / @width }
 
 pub fn Grid.has_cloth(self, cell: Int) -> Bool { @thickness[cell] > 0 }
 
+pub spec fn is_cloth(grid: Grid, x: Int, y: Int) -> Bool {
+  0 <= x < grid.width
+    and 0 <= y < grid.thickness.size / grid.width
+    and grid.thickness.get(y * grid.width + x) is some(1..=99)
+}
+
 // Returns the cell at a position that a client gave.
 pub fn Grid.cloth_at(self, x: Int, y: Int) -> Size {
+  claim succeeds == is_cloth(self, x, y)
+  claim if succeeds { result % @width == x and result / @width == y }
+
   if not (0 <= x < @width and 0 <= y < @height()) { fail Refusal.no_cloth }
   cell = y * @width + x
   if not @has_cloth(cell) { fail Refusal.no_cloth }

@@ -2,7 +2,7 @@
 import ./air { Air, LeakRate, Pocket }
 import ./control
 import ./flow { Fluidity }
-import ./grid { touches }
+import ./grid { is_cloth, touches }
 import ./layout { Fitting, Layout }
 import ./leak_test { LeakTest }
 import ./refusal { Refusal }
@@ -54,12 +54,16 @@ pub type Mold {
   claim every pub method { only_soaks(old @resin, @resin) }
 
   // So that a new command can't go around the claims on `tick` and `set_valve`, no other method
-  // moves resin, works a valve or passes a test, and only `set_leak` changes the bag.
+  // moves or ages resin, works a valve or passes a test. The mode and the bag have one method each.
   claim every pub method { identical(@layout, old @layout) }
   claim every pub method except [tick] { identical(@resin, old @resin) and @time == old @time }
   claim every pub method except [tick] {
     if @leak_test is :passed(_) { @leak_test == old @leak_test }
   }
+  claim every pub method except [tick] {
+    if old @resin_age is not none { @resin_age == old @resin_age }
+  }
+  claim every pub method except [set_mode] { @mode == old @mode }
   claim every pub method except [set_leak] { identical(@air.leaks, old @air.leaks) }
   claim every pub method except [tick, set_valve] {
     @inlet_is_open == old @inlet_is_open and @vent_is_open == old @vent_is_open
@@ -77,7 +81,12 @@ pub fn Mold.new(take layout: Layout) -> Mold {
   }
 }
 
-pub fn Mold.has_set(self) -> Bool { @resin_age is some(age) and age >= @layout.gel_time }
+pub fn Mold.has_set(self) -> Bool {
+  // Other claims use this function, so a slip in it would change them too.
+  claim result == ((@resin_age else 0) >= @layout.gel_time)
+
+  @resin_age is some(age) and age >= @layout.gel_time
+}
 
 pub fn Mold.is_all_wet(self) -> Bool {
   claim result == every cell in 0..@resin.pores.size { not dry_at(@resin, cell) }
@@ -153,7 +162,11 @@ spec fn is_on_front(mold: Mold, cell: Int) -> Bool {
 
 // ## What an operator does
 
-pub fn Mold.set_mode(edit self, mode: Mode) { @mode = mode }
+pub fn Mold.set_mode(edit self, mode: Mode) {
+  claim identical(self, Mold { ..old self, mode })
+
+  @mode = mode
+}
 
 pub fn Mold.start_leak_test(edit self) {
   // A test that's accepted starts from the beginning, whatever an earlier one found.
@@ -171,8 +184,14 @@ pub fn Mold.start_leak_test(edit self) {
 pub fn Mold.set_leak(edit self, x: Int, y: Int, leak_rate: LeakRate?) {
   // Before the infusion, any change to the leaks voids the test.
   claim if @resin_age is none and @air.leaks != old @air.leaks { @leak_test is :untested }
-  claim if succeeds { @air.leaks.get(y * @layout.grid.width + x) == leak_rate }
-  claim if old @has_set() { fails }
+  claim if succeeds {
+    every cell: Int {
+      @air.leaks.get(cell)
+        == if cell == y * @layout.grid.width + x { leak_rate } else { (old @air).leaks.get(cell) }
+    }
+  }
+
+  claim succeeds == (is_cloth(@layout.grid, x, y) and not @has_set())
   claim if fails { identical(self, old self) }
 
   cell = @layout.grid.cloth_at(x, y)
@@ -229,6 +248,12 @@ fn Mold.set_inlet(edit self, inlet: Int, is_open: Bool) {
 
 // Simulates one second. Once the resin has set, only the clock moves.
 pub fn Mold.tick(edit self) {
+  // The resin ages with the clock until it sets.
+  claim @time == old @time + 1
+  claim if old @resin_age is some(age) {
+    @resin_age == if old @has_set() { age } else { age + 1 }
+  }
+
   // No resin moves once it has set, and none is drawn while every inlet is closed.
   claim if old @has_set() { identical(@resin, old @resin) }
   claim if not @inlet_is_open.has(true) { @resin.drawn == old @resin.drawn }
@@ -278,6 +303,15 @@ pub fn Mold.tick(edit self) {
 
   claim if old (@mode is :auto and not @has_set() and @is_all_wet()) {
     not @inlet_is_open.has(true) and not @vent_is_open.has(true)
+  }
+
+  // Until then, it keeps open just the vents whose traps are empty. In manual mode no valve moves.
+  claim if old (@mode is :auto and not @has_set() and not @is_all_wet()) {
+    every vent, is_open in @vent_is_open { is_open == ((old @resin).traps.get(vent) == 0) }
+  }
+
+  claim if old (@mode is :manual or @has_set()) {
+    @inlet_is_open == old @inlet_is_open and @vent_is_open == old @vent_is_open
   }
 
   @time += 1
@@ -355,7 +389,7 @@ fn Mold.advance_leak_test(edit self) {
 }
 
 fn Mold.move_resin(edit self) {
-  claim if old @resin_age is none { identical(self, old self) }
+  claim if old @resin_age is some(age) { @resin_age == age + 1 } else { identical(self, old self) }
   claim identical(self, Mold { ..old self, resin: @resin, air: @air, resin_age: @resin_age })
   claim identical(@air.leaks, old @air.leaks) and only_soaks(old @resin, @resin)
   claim if not @inlet_is_open.has(true) { @resin.drawn == old @resin.drawn }

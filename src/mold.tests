@@ -208,10 +208,11 @@ test "a closed valve passes nothing while others are open" {
 }
 
 test "an inlet whose hose is full draws no more once it's closed, though another is open" {
-  var mold = Mold(layout_of("{sheet(9, 1)}inlet a 0 0;inlet b 8 0;vent out 4 0"))
+  inlets = each("inlet a 0 0;inlet b 8 0", "inlet b 8 0;inlet a 0 0")
+  var mold = Mold(layout_of("{sheet(9, 1)}{inlets};vent out 4 0"))
   mold = infusing(mold, "a")
   mold.run(30)
-  expect mold.resin.inlet_hoses == [500_000, 0]
+  expect mold.resin.inlet_hoses.sorted() == [0, 500_000]
 
   mold.set_valve("a", false)
   mold.set_valve("b", true)

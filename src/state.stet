@@ -81,6 +81,10 @@ pub fn State.step_batch(edit self, name: Str, id: MoldId, seconds: Int) -> Int {
 }
 
 fn run_batch(edit mold: Mold, seconds: Int) -> Int {
+  claim if seconds > 0 {
+    0 < result <= seconds and mold.time == old mold.time + result
+  }
+
   active_cells = if mold.has_set() { 0 } else { mold.layout.grid.size() }
   count = min(seconds, batch_work.ceil_div(active_cells + work_per_second))
   for _ in 0..count { mold.tick() }
