@@ -58,6 +58,13 @@ test "halving a sealed pocket doubles its pressure" {
   expect air.highest_pressure() == 2 * full_vacuum
 }
 
+test "air that's squeezed past the atmosphere's pressure escapes" {
+  var (grid, resin, air) = pumped_strip()
+  for cell in 0..5 { resin.draw(0, cell, 99_999) }
+  air.make_way(grid, resin)
+  expect air.highest_pressure() == atmosphere
+}
+
 test "resin plugs a leak that it covers" {
   var (grid, resin, air) = pumped_strip()
   air.set_leak(0, 5_000)

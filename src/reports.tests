@@ -30,6 +30,13 @@ test "a new mold is dry, and at the atmosphere's pressure" {
   expect write(mold, each(:front, :islands, :leaks)) == "ok 0"
 }
 
+test "a test that's running has no verdict yet" {
+  var mold = notched_plank()
+  mold.start_leak_test()
+  for _ in 0..419 { mold.tick() }
+  expect write(mold, :status).contains(" test=running loss=- ")
+}
+
 test "closing the only vent cuts all of the dry cloth off" {
   var mold = notched_plank()
   mold.set_valve("tip", false)
@@ -83,10 +90,10 @@ const width = 6
 const height = 4
 
 // Uneven cloth with a few holes, and fittings anywhere, even on the same cell.
-fn random_mold(edit rng: random.Rng) -> Mold {
+fn random_mold(edit rng: random.Rng, sensors: [Str] = ["sensor s"]) -> Mold {
   var cloth = List.filled_by(width * height, _ => [0, 1, 1, 2, 4, 4, 9, 99][rng.below(8)])
   var text = "gel {[1, 200, 5_000, 5_000][rng.below(4)]}"
-  for fitting in ["inlet v0", "inlet v1", "inlet v2", "vent v3", "vent v4", "sensor s"] {
+  for fitting in ["inlet v0", "inlet v1", "inlet v2", "vent v3", "vent v4"] + sensors {
     (x, y) = (rng.below(width), rng.below(height))
     cloth[y * width + x] = max(cloth[y * width + x], 1)
     text.add(";{fitting} {x} {y}")
@@ -169,4 +176,119 @@ test "whatever is done to whatever mold, the replies keep the rules" {
 
   // The runs have to get far enough to mean something.
   expect infused_count >= 15 and island_count >= 5
+}
+
+// ## A plain model of the listings
+//
+// It works from the resin in each cell and the cloth's thickness, and not from the pockets.
+
+fn is_wet_cell(mold: Mold, cell: Int) -> Bool {
+  0 < mold.layout.grid.thickness[cell] * 100_000 <= mold.resin.cloth[cell]
+}
+
+fn is_dry_cell(mold: Mold, cell: Int) -> Bool {
+  mold.resin.cloth[cell] < mold.layout.grid.thickness[cell] * 100_000
+}
+
+fn are_neighbors(a: Int, b: Int) -> Bool {
+  (a % width - b % width).abs() + (a / width - b / width).abs() == 1
+}
+
+fn at(cell: Int) -> Text { "x={cell % width} y={cell / width}" }
+
+const all_cells: List<Int> = List.filled_by(width * height, cell => Int(cell))
+
+fn plain_islands(mold: Mold) -> List<List<Int>> {
+  dry = all_cells.filter(cell => is_dry_cell(mold, cell))
+  var cut_off = List<List<Int>>()
+  for first in dry {
+    var region: List<Int> = [first]
+    while dry.find_where(a => not region.has(a) and region.any(b => are_neighbors(a, b)))
+        is some(i) {
+      region.push(dry[i])
+    }
+
+    is_vented =
+      [0, 1].any(vent => mold.vent_is_open[vent] and region.has(mold.layout.vents[vent].cell))
+    if region.min() == first and not is_vented { cut_off.push(region.sorted()) }
+  }
+
+  cut_off
+}
+
+fn span(numbers: [Int]) -> (Int, Int) {
+  sorted = numbers.sorted()
+  (sorted[0], sorted[sorted.size - 1])
+}
+
+fn expect_plain_cloth(mold: Mold) {
+  wet = all_cells.filter(cell => is_wet_cell(mold, cell))
+  dry = all_cells.filter(cell => is_dry_cell(mold, cell))
+  cut_off = plain_islands(mold)
+  expect write(mold, :status).ends_with(" wet={wet.size} dry={dry.size} islands={cut_off.size}")
+  expect items(mold, :front) == wet.filter(a => dry.any(b => are_neighbors(a, b))).map(at)
+  expect items(mold, :islands) == cut_off.map(cells => {
+    (left, right) = span(cells.map(cell => cell % width))
+    (top, bottom) = span(cells.map(cell => cell / width))
+    "{at(cells[0])} cells={cells.size} pressure={or_dash(mold.air.pressure_at(cells[0]))}"
+      + " left={left} top={top} right={right} bottom={bottom}"
+  })
+
+  for cell, mark in items(mold, :map).join("").bytes {
+    expect (mark == '#', mark == '!', mark is '.' | '!')
+      == (wet.has(cell), cut_off.any(cells => cells.has(cell)), dry.has(cell))
+  }
+}
+
+fn expect_plain_fittings(mold: Mold, arrivals: Map<Int, Int>) {
+  resin = mold.resin
+  fittings = mold.layout.inlets + mold.layout.vents + mold.layout.sensors
+  lines = items(mold, :valves) + items(mold, :sensors)
+  expect lines.size == fittings.size
+  for i, fitting in fittings {
+    cloth = if is_wet_cell(mold, fitting.cell) { "wet" } else { "dry" }
+    expect lines[i].starts_with("name={fitting.name} {at(fitting.cell)} cloth={cloth} ")
+  }
+
+  expect lines[..5].map(line => field(line, "valve") == "open")
+    == mold.inlet_is_open + mold.vent_is_open
+  expect lines[..5].map(line => number(line, "hose")) == resin.inlet_hoses + resin.vent_hoses
+  expect lines[3..5].map(line => number(line, "trap")) == resin.traps
+  expect lines[5..].map(line => field(line, "arrived").to_int())
+    == mold.layout.sensors.map(sensor => arrivals.get(sensor.cell))
+  expect items(mold, :leaks) == mold.air.leaks.map(
+    (
+      cell,
+      rate,
+    ) => "{at(cell)} rate={rate} state={if is_wet_cell(mold, cell) { "plugged" } else { "leaking" }}"
+  )
+}
+
+test "every listing agrees with the plain model, as resin spreads through whatever mold" {
+  set_time_limit(120s)
+  var several_islands_count = 0, arrival_count = 0
+  for seed in 0..40 {
+    var rng = random.new(seed), arrivals = Map<Int, Int>()
+    var mold = random_mold(edit rng, ["sensor s", "sensor t", "sensor u"])
+    mold.start_leak_test()
+    for _ in 0..420 { mold.tick() }
+    for _ in 0..30 {
+      operate_at_random(edit mold, edit rng) catch _ {}
+      for _ in 0..rng.below(60) {
+        mold.tick()
+        for sensor in mold.layout.sensors {
+          if is_wet_cell(mold, sensor.cell) { _ = arrivals.get_or_insert(sensor.cell, mold.time) }
+        }
+      }
+
+      expect_plain_cloth(mold)
+      expect_plain_fittings(mold, arrivals)
+    }
+
+    if mold.resin.drawn > 0 and plain_islands(mold).size > 1 { several_islands_count += 1 }
+    arrival_count += arrivals.size
+  }
+
+  // The runs have to get far enough to mean something.
+  expect several_islands_count >= 5 and arrival_count >= 15
 }

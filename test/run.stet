@@ -37,6 +37,20 @@ fn infuse_example(edit client: Connection) {
   check(ask(edit client, "step blade 5400").ends_with("dry=0 islands=0"), "the example is wetted")
 }
 
+fn front_of(rows: [Text]) -> List<Text> {
+  var front = List<Text>()
+  for y, row in rows {
+    for x, mark in row.bytes {
+      touches_dry = [(x - 1, y), (x + 1, y), (x, y - 1), (x, y + 1)].any(
+        ((near_x, near_y)) => rows.get(near_y)?.get(near_x) is some('.' | '!')
+      )
+      if mark == '#' and touches_dry { front.push("x={x} y={y}") }
+    }
+  }
+
+  front
+}
+
 // Opens all 64 inlets at once, which traps many islands.
 fn infuse_largest(edit client: Connection) {
   var request = "create big\ngel 86400\n" + "row{" 10".repeat(256)}\n".repeat(64)
@@ -55,11 +69,16 @@ fn infuse_largest(edit client: Connection) {
 
   islands = ask_for_list(edit client, "islands big")
   check(islands.size > 0 and islands.size == number(status, "islands"), status)
+  rows = ask_for_list(edit client, "map big")
+  check(rows.join("").count("#") == number(status, "wet"), "the map")
   check(
-    ask_for_list(edit client, "map big").join("").count("#") == number(status, "wet"),
-    "the map",
+    rows.join("").count("!") == islands.sum(line => number(line, "cells")),
+    "the islands' cells",
   )
-  check(ask_for_list(edit client, "front big").size >= 256, "the front crosses the mold")
+
+  front = ask_for_list(edit client, "front big")
+  check(front.size >= 256, "the front crosses the mold")
+  check(front == front_of(rows), "the front is the one on the map")
   check(ask_for_list(edit client, "valves big").size == 128, "the valves")
   check(ask_for_list(edit client, "sensors big").size == 64, "the sensors")
 }
