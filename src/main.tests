@@ -2,7 +2,10 @@
 // race can be repeated.
 import tasks
 import server/scenarios { checkpoint, close, send_sigterm, wait, write_bytes }
+import ./mold { Mold }
+import ./refusal { Refusal }
 import ./reports { Report }
+import ./samples { layout_of }
 
 with scenarios
 
@@ -240,4 +243,127 @@ test "a new mold doesn't take on the pace of one that was removed" {
     wait(2s)
     expect (status_field("blade", "pace"), status_field("blade", "time")) == ("0", "0")
   })
+}
+
+// ## The server against molds that the test holds
+
+const patchwork =
+  "row 1 2 1;row 1 1 0;inlet root 0 0;inlet mid 1 1;vent tip 2 0;sensor probe 0 1;gel 90"
+
+type Blade = left | right
+type Valve = root | mid | tip | probe
+type Coordinate = Int where 0 <= it <= 2
+
+table Wait   | seconds: Int {
+  moment     | 1
+  little     | 40
+  whole_test | 420
+}
+
+type Command =
+  | create
+  | remove
+  | start_test
+  | leak(Coordinate, Coordinate, is_large: Bool)
+  | patch(Coordinate, Coordinate)
+  | open(Valve)
+  | close(Valve)
+  | auto
+  | manual
+  | step(Wait)
+
+fn request_for(name: Str, command: Command) -> Text {
+  match command {
+    :create => "create {name}\n{patchwork.replace(";", "\n")}\nend"
+    :remove => "remove {name}"
+    :start_test => "test {name}"
+    :leak(x, y, is_large) => "leak {name} {x} {y} {if is_large { 9_000 } else { 30 }}"
+    :patch(x, y) => "patch {name} {x} {y}"
+    :open(valve) => "open {name} {valve.name}"
+    :close(valve) => "close {name} {valve.name}"
+    :auto => "auto {name}"
+    :manual => "manual {name}"
+    :step(length) => "step {name} {length.seconds}"
+  }
+}
+
+// Returns the molds as a command leaves them, so a refusal can't change any.
+fn after(take molds: Map<Text, Mold>, name: Str, command: Command) -> Map<Text, Mold> {
+  if command is :create {
+    if molds.has(name) { fail Refusal.exists }
+    molds[name] = Mold(layout_of(patchwork))
+  }
+
+  edit mold = molds.get(name) else fail Refusal.no_mold
+  match command {
+    :create => {}
+    :remove => molds.retain((each, _) => each != name)
+    :start_test => mold.start_leak_test()
+    :leak(x, y, is_large) => mold.set_leak(x, y, if is_large { 9_000 } else { 30 })
+    :patch(x, y) => mold.set_leak(x, y, none)
+    :open(valve) => mold.set_valve(valve.name, true)
+    :close(valve) => mold.set_valve(valve.name, false)
+    :auto => mold.set_mode(:auto)
+    :manual => mold.set_mode(:manual)
+    :step(length) => {
+      for _ in 0..length.seconds { mold.tick() }
+    }
+  }
+
+  molds
+}
+
+// Sends each command, and then expects every report on both molds to be the model's.
+fn expect_server_follows(commands: [(Blade, Command)]) {
+  with_server(() => {
+    var molds = Map<Text, Mold>()
+    for (blade, command) in [(Blade.left, Command.create), (:right, :create)] + commands {
+      var expected: Text = "ok"
+      molds = after(molds, blade.name, command) catch reason {
+        expected = reason.name
+        copy molds
+      }
+
+      expect outcome("operator", request_for(blade.name, command)) == expected
+      for name, mold in molds {
+        expect send("poller", Report.all.map(report => "{report.name} {name}").join("\n"))
+          == Report.all.map(report => reports.write(mold, report)).join("\n")
+      }
+    }
+  })
+}
+
+type Commands = List<(Blade, Command)> where it.size <= 24
+
+test "any commands do through the server just what they do to a mold" (commands: Commands) {
+  expect_server_follows(commands)
+}
+
+test "in each phase, a command reaches just its own mold, and changes nothing if it's refused" {
+  to_set: List<Command> = [
+    :start_test,
+    :step(:whole_test),
+    :auto,
+    :step(:little),
+    :manual,
+    :step(:whole_test),
+  ]
+  tried: List<Command> = [
+    :create,
+    :open(:probe),
+    :open(:mid),
+    :close(:root),
+    :close(:tip),
+    :start_test,
+    :leak(2, 1, true),
+    :leak(0, 1, false),
+    :leak(1, 1, false),
+    :leak(1, 0, false),
+    :patch(1, 1),
+    :step(:little),
+    :remove,
+    :manual,
+  ]
+  commands = to_set[..each(0..=6)] + tried
+  expect_server_follows(commands.map(command => (Blade.left, command)))
 }

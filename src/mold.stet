@@ -208,7 +208,7 @@ pub fn Mold.set_valve(edit self, name: Str, is_open: Bool) {
   claim if old @has_set() { fails }
   claim if fails { identical(self, old self) }
 
-  // It works the valve of that name and no other, and after a pass it's never refused an inlet.
+  // It works the valve of that name and no other.
   claim if succeeds {
     is_worked(@layout.inlets, old @inlet_is_open, @inlet_is_open, name, is_open)
         and identical(@vent_is_open, old @vent_is_open)
@@ -216,8 +216,14 @@ pub fn Mold.set_valve(edit self, name: Str, is_open: Bool) {
         and identical(@inlet_is_open, old @inlet_is_open)
   }
 
-  claim if old (@mode is :manual and @leak_test is :passed(_) and not @has_set()) {
-    if @layout.inlets.any(inlet => inlet.name == name) { succeeds }
+  // In manual mode, until the resin sets, all that's refused is opening an inlet without a pass.
+  claim if old (@mode is :manual and not @has_set()) {
+    succeeds
+      == if @layout.inlets.any(inlet => inlet.name == name) {
+        not is_open or @leak_test is :passed(_)
+      } else {
+        @layout.vents.any(vent => vent.name == name)
+      }
   }
 
   if @has_set() { fail Refusal.set }
