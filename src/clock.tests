@@ -1,0 +1,70 @@
+import ./mold { Mold }
+import ./samples { layout_of, sheet }
+import ./state { Pace }
+
+with Shared = state.new()
+
+// A batch of this mold is 1,000 seconds.
+fn create(name: Str) {
+  mold = Mold(layout_of("{sheet(15, 10)}inlet in 0 0;vent out 1 0"))
+  shared_state.change(Shared, (state, _) => state.create(name, mold))
+}
+
+fn time_of(name: Str) -> Int { shared_state.read(Shared, state => state.mold(name).time) }
+
+fn set_pace(name: Str, pace: Pace) {
+  shared_state.change(Shared, (state, _) => state.set_pace(name, pace))
+}
+
+fn wait_for_first_batch(name: Str) {
+  while time_of(name) == 0 { _ = tasks.yield_now() }
+}
+
+test "others act partway through a long step, and it stops when its mold is replaced" {
+  create("blade")
+  _ = tasks.all(
+    () => { expect step("blade", 86_400) fails :no_mold },
+    () => {
+      wait_for_first_batch("blade")
+      expect time_of("blade") < 86_400
+      shared_state.change(Shared, (state, _) => state.remove("blade"))
+      create("blade")
+    },
+  )
+  expect time_of("blade") == 0
+}
+
+test "a step that's cut short keeps the seconds that it had run" {
+  create("blade")
+  tasks.cancel_when(
+    () => { expect step("blade", 86_400) fails :stopping },
+    () => wait_for_first_batch("blade"),
+  )
+  expect 0 < time_of("blade") < 86_400
+}
+
+test "each mold keeps its own pace, even one of several batches, and a pace can be changed" {
+  for name in ["fast", "slow", "still"] { create(name) }
+  set_pace("fast", 3_600)
+  set_pace("slow", 7)
+  tasks.cancel_when(() => {
+    _ = tasks.sleep(2500ms)
+    expect (time_of("fast"), time_of("slow"), time_of("still")) == (7_200, 14, 0)
+
+    set_pace("fast", 5)
+    _ = tasks.sleep(2s)
+    expect (time_of("fast"), time_of("slow"), time_of("still")) == (7_210, 28, 0)
+  }, keep_pace)
+}
+
+test "a paced mold that's also stepped counts the seconds of both" {
+  create("blade")
+  set_pace("blade", 3_600)
+  tasks.cancel_when(() => {
+    _ = tasks.sleep(1s)
+    _ = tasks.map_index(2, _ => step("blade", 2_500))
+    _ = tasks.sleep(500ms)
+  }, keep_pace)
+
+  expect time_of("blade") == 3_600 + 2 * 2_500
+}
