@@ -21,6 +21,9 @@ test "a bad layout is refused with its reason" {
     ("gel 86401", :bad_number),
     ("gel 5;gel 5", :duplicate),
     ("sensor a 1 0", :duplicate),
+    ("vent a 1 0", :duplicate),
+    ("inlet b 1 0", :duplicate),
+    ("inlet a 1 0", :duplicate),
     ("sensor s 2 0", :no_cloth),
     ("sensor s 3 0", :no_cloth),
     ("sensor s 0 1", :no_cloth),
@@ -53,7 +56,12 @@ test "a layout may be as large as the limits, and no larger" {
     expect refusal_of(fitted_sheet(width, height)) == :too_big
   }
 
-  sensors = List.filled_by(64, i => ";sensor s{i} 0 0").join("")
-  expect refusal_of(fitted_sheet(1, 1) + sensors) is none
-  expect refusal_of(fitted_sheet(1, 1) + sensors + ";sensor extra 0 0") == :too_big
+  for (kind, room) in [("inlet", 63), ("vent", 63), ("sensor", 64)] {
+    full = fitted_sheet(1, 1) + List.filled_by(room, i => ";{kind} s{i} 0 0").join("")
+    expect refusal_of(full) is none
+    expect refusal_of(full + ";{kind} extra 0 0") == :too_big
+  }
+
+  expect refusal_of("{fitted_sheet(1, 1)};sensor {"s".repeat(32)} 0 0") is none
+  expect refusal_of("{fitted_sheet(1, 1)};sensor {"s".repeat(33)} 0 0") == :bad_name
 }
