@@ -1,6 +1,7 @@
 // How much resin moves in a second. It follows Darcy's law: flow is in proportion to the drop in
 // pressure and the cloth's permeability, and falls as the resin thickens.
 import ./air { Air, atmosphere, full_vacuum }
+import ./grid { touches }
 import ./layout { Layout }
 import ./resin { Resin, only_soaks }
 
@@ -52,6 +53,9 @@ pub fn spread(edit resin: Resin, air: Air, layout: Layout, fluidity: Fluidity) {
   claim only_soaks(old resin, resin)
   claim resin.inlet_hoses == old resin.inlet_hoses
   claim resin.vent_hoses == old resin.vent_hoses and resin.traps == old resin.traps
+
+  // Resin gets to a cell only from one beside it.
+  claim before Resin.seep(_, from, to, _) { touches(layout.grid, from, to) }
 
   grid = layout.grid
   was_wet = List.filled_by(grid.size(), cell => resin.is_wet(cell))

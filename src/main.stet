@@ -7,6 +7,7 @@ import net
 import tasks
 import server/listener
 import ./clock
+import ./flow
 import ./mold { Mold }
 import ./resin { Resin }
 import ./state { Shared }
@@ -15,6 +16,9 @@ import ./talk
 // Resin enters and leaves the cloth only in the one function whose claims tie that to the valves.
 claim never uses Resin.draw except [Mold.move_resin]
 claim never uses Resin.bleed except [Mold.move_resin]
+
+// It goes from cell to cell only in the one whose claim says that they touch.
+claim never uses Resin.seep except [flow.spread]
 
 data Options is cli.Cli {
   listen: net.Address,  // where clients connect

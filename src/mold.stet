@@ -41,6 +41,9 @@ pub type Mold {
   claim if @resin_age is none { @air.shows_leaks(0) }
   claim if @leak_test is :running(seconds) { 0 <= seconds < 420 and @air.shows_leaks(seconds) }
 
+  // So a claim about each of these lists is about every valve.
+  claim @inlet_is_open.size == @layout.inlets.size and @vent_is_open.size == @layout.vents.size
+
   // Resin can wet just the cells that have cloth.
   claim @resin.pores.size == @layout.grid.size()
   claim every cell, thickness in @layout.grid.thickness {
@@ -395,6 +398,7 @@ fn Mold.advance_leak_test(edit self) {
 }
 
 fn Mold.move_resin(edit self) {
+  // These keep the proofs of `tick` short.
   claim if old @resin_age is some(age) { @resin_age == age + 1 } else { identical(self, old self) }
   claim identical(self, Mold { ..old self, resin: @resin, air: @air, resin_age: @resin_age })
   claim identical(@air.leaks, old @air.leaks) and only_soaks(old @resin, @resin)
