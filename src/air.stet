@@ -67,12 +67,10 @@ fn Pocket.pump(edit self, leak_rate: Int) {
   pumped = best + (@pressure() - best) * 7 / 8
   spec before = self
   @set_air(pumped * @volume)
-  prove @air == min(pumped, atmosphere) * @volume
   prove every seconds in 0..120 {
     if before.shows_leak(leak_rate, seconds) { @shows_leak(leak_rate, seconds + 1) }
   } by {
     reading_shows_leak(before, leak_rate, seconds)
-    pump_lags(before.reading(), best, min(leak_rate, 10_000), seconds)
     reading_shows_leak(self, leak_rate, seconds + 1)
   }
 }
@@ -84,18 +82,6 @@ proof fn reading_shows_leak(pocket: Pocket, rate: Int, seconds: Int) {
   spec least = 60 * full_vacuum + min(rate, 10_000) * seconds
   claim if pocket.shows_leak(rate, seconds) { 60 * (pocket.reading() + 1) > least }
   claim if 60 * pocket.reading() >= least { pocket.shows_leak(rate, seconds) }
-}
-
-proof fn pump_lags(pressure: Int, best: Int, rate: Int, seconds: Int) {
-  require 0 <= rate <= 10_000, 0 <= seconds < 120, best >= full_vacuum + 5 * rate
-  require 60 * (pressure + 1) > 60 * full_vacuum + rate * seconds
-  claim 60 * min(best + (pressure - best) * 7 / 8, atmosphere)
-      >= 60 * full_vacuum + rate * (seconds + 1) by {
-    cases rate <= 1
-    cases rate == 2
-  }
-
-  prove 0 <= rate * seconds <= rate * 119
 }
 
 fn Pocket.leak(edit self, leak_rate: Int) {
@@ -132,12 +118,6 @@ pub spec fn Air.shows_leaks(self, seconds: Int) -> Bool {
   every pocket in @pockets { pocket.shows_leak(total_leak(@leaks, pocket.cells), seconds) }
 }
 
-// What shows after some seconds shows after fewer.
-pub proof fn showed_earlier(air: Air, seconds: Int, earlier: Int) {
-  require air.shows_leaks(seconds), 0 <= earlier <= seconds
-  claim air.shows_leaks(earlier)
-}
-
 // A bag that loses little in seven minutes has only small leaks.
 pub proof fn leaks_are_small(air: Air, loss: Int) {
   require air.shows_leaks(420), loss <= 1_000
@@ -146,10 +126,6 @@ pub proof fn leaks_are_small(air: Air, loss: Int) {
   }
 
   claim every cells in air.regions() { 7 * total_leak(air.leaks, cells) <= loss }
-
-  prove every pocket in air.pockets { 7 * total_leak(air.leaks, pocket.cells) <= loss } by {
-    reading_shows_leak(pocket, total_leak(air.leaks, pocket.cells), 420)
-  }
 }
 
 spec fn is_index(pocket_of: [Int?], regions: [List<Size>]) -> Bool {
@@ -247,6 +223,7 @@ fn Air.leak_rates(self) -> List<Int> {
 
 // Runs for a second, in which air leaks in, and is pumped out at these cells.
 pub fn Air.exchange(edit self, pumped_cells: [Size]) {
+  // A leak keeps showing through a test's seven minutes, if the pump is off after the first two.
   claim every seconds in 0..420 {
     if (old self).shows_leaks(seconds) and (seconds < 120 or pumped_cells.is_empty()) {
       @shows_leaks(seconds + 1)
@@ -255,13 +232,7 @@ pub fn Air.exchange(edit self, pumped_cells: [Size]) {
 
   leak_rates = @leak_rates()
   pumped = @pockets_at(pumped_cells)
-  prove if pumped_cells.is_empty() {
-    every index in 0..@pockets.size { not pumped.has(index) }
-  }
-
   for index, edit pocket in @pockets {
-    invariant @pockets.size == old @pockets.size
-    invariant every i in 0..@pockets.size { @pockets[i].cells == (old @pockets)[i].cells }
     invariant every i in index..@pockets.size { @pockets[i] == (old @pockets)[i] }
     invariant every i in 0..index {
       every seconds in 0..420 {
@@ -280,6 +251,8 @@ pub fn Air.exchange(edit self, pumped_cells: [Size]) {
 pub fn Air.make_way(edit self, grid: Grid, resin: Resin) {
   proved require resin.pores.size == grid.size()
   claim identical(@leaks, old @leaks)
+
+  // If the pockets were the dry regions before the resin moved, they are again now.
   claim every was: Resin {
     if only_soaks(was, resin) and are_dry_regions(grid, was, old @regions()) {
       are_dry_regions(grid, resin, @regions())

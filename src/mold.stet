@@ -38,6 +38,8 @@ pub type Mold {
     loss <= 1_000
       and every cells in @air.regions() { 7 * air.total_leak(@air.leaks, cells) <= loss }
   }
+
+  // That follows from these: no pocket is below a full vacuum, and a test's leaks build up in it.
   claim if @resin_age is none { @air.shows_leaks(0) }
   claim if @leak_test is :running(seconds) { 0 <= seconds < 420 and @air.shows_leaks(seconds) }
 
@@ -150,7 +152,6 @@ pub fn Mold.front(self) -> List<Size> {
       if @resin.is_dry(neighbor) { touches_dry = true }
     })
 
-    prove touches_dry == is_on_front(self, cell)
     if touches_dry { cells.push(cell) }
   }
 
@@ -329,12 +330,6 @@ pub fn Mold.tick(edit self) {
 
   pumped_cells = if @leak_test.is_holding() { [] } else { @open_vent_cells() }
   @air.exchange(pumped_cells)
-  spec tested = if @leak_test is :running(seconds) { seconds } else { 0 }
-  prove if @resin_age is none { @air.shows_leaks(tested) and @air.shows_leaks(0) } by {
-    air.showed_earlier(@air, tested + 1, tested)
-    air.showed_earlier(@air, tested + 1, 0)
-  }
-
   @advance_leak_test()
   @move_resin()
   @record_arrivals()

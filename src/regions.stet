@@ -45,8 +45,6 @@ pub proof fn still_dry(grid: Grid, was: Resin, now: Resin, regions: [List<Size>]
 
   claim are_dry_regions(grid, now, regions)
 
-  prove every cell in 0..grid.size() { dry_at(was, cell) == dry_at(now, cell) }
-
   count_same(range_list(0, grid.size()), cell => dry_at(was, cell), cell => dry_at(now, cell))
 }
 
@@ -59,7 +57,6 @@ pub fn find_dry(grid: Grid, resin: Resin) -> List<List<Size>> {
   var regions = List<List<Size>>()
   spec dry_count = unclaimed.count(is_left => is_left)
   for cell in 0..grid.size() {
-    invariant unclaimed.size == grid.size()
     invariant every done in 0..cell { not unclaimed[done] }
     invariant every each in 0..grid.size() {
       if unclaimed[each] { dry_at(resin, each) }
@@ -116,9 +113,9 @@ fn flood(grid: Grid, start: Size, edit unclaimed: [Bool]) -> List<Size> {
   var cells: List<Size> = [start], next = 0
   unclaimed[start] = false
   while next < cells.size {
-    invariant 0 <= next <= cells.size
-    invariant is_connected(grid, cells) and cells[0] == start
     invariant were_taken(cells, old unclaimed, unclaimed)
+
+    // The cells before `next` have had all of their neighbors taken.
     invariant is_exhausted(grid, cells[..next], unclaimed)
 
     cell = cells[next]
