@@ -65,6 +65,7 @@ pub fn Resin.surplus(self, cell: Int) -> Int { max(@cloth[cell] - @pores[cell], 
 // Draws from the pot into an inlet's hose, and once that's full, on into the cell.
 pub fn Resin.draw(edit self, inlet: Int, cell: Int, amount: Size) {
   claim @drawn == old @drawn + amount
+  claim every other, held in @cloth { other == cell or held == (old @cloth)[other] }
 
   kept = min(amount, hose_capacity - @inlet_hoses[inlet])
   @drawn += amount
@@ -75,6 +76,7 @@ pub fn Resin.draw(edit self, inlet: Int, cell: Int, amount: Size) {
 // Moves as much of `wanted` as the first cell can spare.
 pub fn Resin.seep(edit self, from: Int, to: Int, wanted: Size) {
   claim @drawn == old @drawn
+  claim every other, held in @cloth { other == from or other == to or held == (old @cloth)[other] }
 
   amount = min(wanted, @surplus(from))
   @cloth[from] -= amount
@@ -84,6 +86,7 @@ pub fn Resin.seep(edit self, from: Int, to: Int, wanted: Size) {
 // Moves as much of `wanted` as the cell can spare into a vent's hose, and on into its trap.
 pub fn Resin.bleed(edit self, cell: Int, vent: Int, wanted: Size) {
   claim @drawn == old @drawn
+  claim every other, held in @cloth { other == cell or held == (old @cloth)[other] }
 
   amount = min(wanted, @surplus(cell))
   kept = min(amount, hose_capacity - @vent_hoses[vent])
