@@ -3,6 +3,7 @@
 ## Open questions about the spec
 - **Does time pass by itself?** The spec doesn't say. A mold's clock stands still until a caller steps it or gives it a pace, so that a run can be repeated exactly.
 - **Does a passed leak test stay good?** Not if the bag is punctured or patched before the first inlet opens: the mold then needs a new test. After that it can't be tested again, so the pass stands.
+- **Must the vents be open for the leak test?** No, it goes by the pressure alone. So a bag that's punctured under vacuum, and then tested with its vents closed, passes with leaks of up to 142 Pa a minute, and not just 100.
 - **May an operator open an inlet too soon?** Yes. The spec only holds automatic control to the front, and the dry island is what there is to learn from.
 - **Is a region whose only vents are closed cut off?** Yes, until one of them opens again.
 - **Must molds outlive the server, or belong to someone?** The spec asks for neither. They're kept in memory, and anyone who can connect may operate any of them.
@@ -11,19 +12,21 @@
 1. No inlet opens before the vacuum leak test has passed.
 2. Automatic control opens a later inlet only after resin has reached it.
 3. Resin drawn always equals the resin in the cloth, hoses and traps, in whole units.
-4. Resin is drawn only through an open inlet, and none moves once it has set.
+4. Resin is drawn only through an open inlet, leaves only through an open vent, and none moves once it has set.
 5. Every dry region that's cut off from every vent is reported, and no other is.
 6. A command that's refused changes nothing.
+7. Until the first inlet opens, a pass is the latest test's verdict on the bag as it is now.
+8. Wet cloth stays wet.
 
 ## Other rules
 - A long `step` isn't one change. Other clients see it progress and may act partway, and steps that overlap add up.
 - A `step` that's cut short, by a shutdown (`err stopping`) or the mold's removal (`err no_mold`), is the exception to rule 6: the seconds that it had run aren't undone. One whose client disconnects runs to its end.
 - A paced mold advances once in each real second. If the server can't keep up, it runs slowly and doesn't catch up later.
 - After a failed test, automatic control waits. It tests again when the bag is punctured or patched, or an operator sends `test`.
-- When automatic control takes over, it closes any inlet that resin hasn't reached. If some cloth is already wet, the first inlet waits for resin like the others.
+- When automatic control takes over, it closes any inlet that resin hasn't reached, and reopens any vent whose trap is empty. If some cloth is already wet, the first inlet waits for resin like the others.
 - Automatic control never opens an inlet on a piece of cloth that resin can't reach. A piece with no vent fails the leak test.
 - Cells that touch only at a corner pass neither resin nor air, and a vent whose cell is wet draws no air.
-- A leak's rate is the same in a region of any size. A second `leak` in the same cell replaces its rate.
+- A leak's rate is the same in a region of any size. A second `leak` in the same cell replaces its rate, and voids a test only if the rate is different.
 - Once the resin has set, valves and leaks can't be changed, and only the clock moves.
 - The pot never runs out, a trap never fills, and every hose holds half a liter.
 - A mold's inlets, vents and sensors all have different names, but may share a cell.

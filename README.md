@@ -72,7 +72,7 @@ There's one reply, after `end`. A mold has at most 16,384 cells, 256 on a side, 
 | `test MOLD` | Starts the leak test: 120 s of pumping, then 300 s with the pump shut off. It passes if all of the bag ends within 1,000 Pa of a full vacuum. |
 | `open MOLD VALVE`, `close MOLD VALVE` | Works an inlet or a vent. The resin is mixed, and starts to age, when the first inlet opens. |
 | `auto MOLD`, `manual MOLD` | Gives the valves to automatic control, or takes them back as they are. |
-| `leak MOLD X Y RATE`, `patch MOLD X Y` | Punctures the bag, at 1 to 20,000 Pa a minute, or mends it. With the vents open, the test tolerates 100 in all. |
+| `leak MOLD X Y RATE`, `patch MOLD X Y` | Punctures the bag, at 1 to 20,000 Pa a minute, or mends it. With the vents open, the test tolerates 100 in all on each piece of cloth. |
 | `step MOLD SECONDS` | Simulates 1 to 86,400 seconds, and replies with the status. |
 | `pace MOLD N` | Runs the clock by itself, at up to 3,600 simulated seconds each real second. 0 stops it. |
 | `list`, `remove MOLD` | Lists the molds' names, or removes one. |
@@ -98,9 +98,36 @@ Resin flows between neighboring cells by Darcy's law, more slowly in thick cloth
 
 ## What's proved
 
-- **No inlet is open, and no resin has been drawn, unless the leak test has passed.** A running test passes exactly when it has run seven minutes and reads at most 11,000 Pa. Taking that reading from the bag is only tested.
-- **Automatic control opens a later inlet only if the cloth under it is already full of resin,** and an operator can't work a valve while it's in charge. After a passed test, it keeps every such inlet open until the resin sets or no pocket of air is left. Finding those pockets is only tested.
-- **Resin drawn equals the resin in the cloth, hoses and traps.** None of them holds a negative amount, and no hose is overfull.
-- No resin is drawn in a second when every inlet is closed, and none moves once it has set.
+These hold for any mold, whatever is done to it. They stop at the mold itself: reading a request, finding its mold and writing the reply are only tested.
 
-The rest is only tested: how fast resin and air move, finding the front, finding the islands (which is compared with slow models), parsing requests and writing replies, that a refused command changes nothing, pacing, and clients that act at once. Indexes and arithmetic that the compiler couldn't prove safe are checked at run time. If such a check fails, it ends that connection or stops that mold's clock, and the mold stays as it was before that change.
+**The leak test**
+- **No inlet is open, and no resin has been drawn, unless the leak test has passed.**
+- A test passes only at the end of its 420 seconds, and then exactly when every pocket of air is at 11,000 Pa or less.
+- Before the infusion, any change to the leaks voids a test, and a second `test` sets a pass aside and starts from the beginning.
+- A bag that's cleared to begin its infusion leaks at most 142 Pa a minute in each piece of cloth, however its vents were worked. That the limit is 100 with the vents open, and that a tight bag gets low enough to pass, are only tested.
+
+**Automatic control**
+- **It opens a later inlet only if the cloth under it is already full of resin.** The first inlet waits too, once any cloth is wet.
+- After a pass it starts the infusion. Until the resin sets or all of the cloth is wet, it keeps open every inlet that resin has reached, and just the vents whose traps are empty. When all of the cloth is wet, it closes every valve. When it starts a test, and that it closes an inlet that resin hasn't reached, are only tested.
+- An operator can't work a valve while it's in charge. In manual mode, a valve moves only when a command names it.
+
+**The resin**
+- **Resin drawn equals the resin in the cloth, hoses and traps.** None of them holds a negative amount, and no hose is overfull.
+- Resin enters the cloth only at an open inlet, leaves it only at an open vent, and goes only between cells that share a side. A closed valve's hose and trap don't change, whatever the other valves are doing.
+- Wet cloth stays wet.
+- Once it's mixed, the resin ages with the clock until its gel time, and from then on none moves.
+
+**What callers poll**
+- The pockets of air are just the connected regions of dry cloth, and the islands are just those with no open vent.
+- The front is just the wet cells that touch dry cloth, and the counts of wet and dry cells are right.
+
+**Refusals.** `test`, `leak`, `patch`, `open` and `close` leave a mold as it was if it refuses them. For the other commands, that's only tested.
+
+## What's only tested
+
+- How fast resin and air move, and so the pressures and the times.
+- The text of each reply, an island's bounds and a sensor's arrival time. The listings are compared with a plain model on random molds.
+- Parsing requests and layouts, and that each command does through the server what it does to a mold, in every phase.
+- Long steps, pacing, clients that act at once, shutting down, and the largest mold.
+
+Indexes and arithmetic that the compiler couldn't prove safe are checked at run time, and the proofs say nothing of a change that fails such a check. It's meant to end that connection or stop that mold's clock, and leave the mold as it was before that change. No test makes one fail, and none runs the server out of memory or connections.
