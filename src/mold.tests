@@ -235,3 +235,21 @@ test "the resin ages from the first opening, and once it has set nothing can be 
   expect mold.set_valve("in", false) fails :set
   expect mold.set_leak(0, 0, 5) fails :set
 }
+
+// ## The limits
+
+fn Mold.puncture_everywhere(edit self, leak_rate: LeakRate) {
+  for cell in 0..@layout.grid.size() {
+    (x, y) = @layout.grid.position(cell)
+    @set_leak(x, y, leak_rate)
+  }
+}
+
+test "the largest mold, torn all over, fills with air in a second" {
+  var mold = Mold(layout_of("{sheet(256, 64, 99)}inlet in 0 0;vent out 255 63"))
+  mold.run(10)
+  mold.set_valve("out", false)
+  mold.puncture_everywhere(20_000)
+  mold.tick()
+  expect mold.air.highest_pressure() == 100_000
+}
