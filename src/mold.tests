@@ -253,3 +253,23 @@ test "the largest mold, torn all over, fills with air in a second" {
   mold.tick()
   expect mold.air.highest_pressure() == 100_000
 }
+
+// The arithmetic is left to run-time guards, and is largest where several limits meet.
+test "with its size, cloth, leaks and gel time at their limits, a mold's clock always runs" {
+  set_time_limit(120s)
+  cloth = each(sheet(1, 1, 1), sheet(1, 1, 99), sheet(256, 64, 1), sheet(256, 64, 99))
+  untouched = Mold(layout_of("{cloth}inlet in 0 0;vent out 0 0;gel {each(1, 86_400)}"))
+  for start in [untouched, infusing(untouched, "in")] {
+    for leak_rate in [1, 20_000] {
+      for is_vented in [true, false] {
+        var mold = copy start
+        mold.set_valve("out", is_vented)
+        mold.puncture_everywhere(leak_rate)
+        for _ in 0..40 {
+          mold.tick()
+          expect mold.air.pockets.all(pocket => 10_000 <= pocket.pressure() <= 100_000)
+        }
+      }
+    }
+  }
+}
