@@ -91,7 +91,8 @@ fn Pocket.leak(edit self, leak_rate: Int) {
     if (old self).shows_leak(leak_rate, seconds) { @shows_leak(leak_rate, seconds + 1) }
   }
 
-  @set_air(@air + (leak_rate * @volume).ceil_div(60))
+  // No leak can let in more than a whole atmosphere in a second.
+  @set_air(@air + (min(leak_rate, 60 * atmosphere) * @volume).ceil_div(60))
 }
 
 pub type Air {
