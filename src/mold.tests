@@ -40,8 +40,13 @@ test "the test allows leaks of 100 pascals a minute in all, and no more" {
   expect mold.leak_test == :passed(600)
 }
 
-test "a bag that's punctured under vacuum, and tested with its vents closed, may leak 142" {
-  for (rate, verdict) in [(142, LeakTest.passed(994)), (143, :failed(1_001))] {
+test "a bag that's punctured under vacuum, and tested with its vents closed, may leak only 100" {
+  for (rate, verdict) in [
+    (100, LeakTest.passed(700)),
+    (101, :failed(707)),
+    (142, :failed(994)),
+    (143, :failed(1_001)),
+  ] {
     var mold = plank()
     mold.run(120)
     mold.set_valve("tip", false)
