@@ -33,7 +33,10 @@ pub type Mold {
   }
 
   // A pass is true of the bag as it is now. Until the infusion begins, the leaks in each piece of
-  // cloth add up to no more than would lose 1,000 Pa in the test's seven minutes.
+  // cloth add up to at most 100 Pa a minute, however the vents were worked.
+  claim if @resin_age is none and @leak_test is :passed(_) { is_tight(@air) }
+
+  // Its loss takes in all that they let in during the test's seven minutes.
   claim if @resin_age is none and @leak_test is :passed(loss) {
     loss <= 1_000
       and every cells in @air.regions() { 7 * air.total_leak(@air.leaks, cells) <= loss }
@@ -349,6 +352,10 @@ spec fn closed_valves_passed_nothing(was: Resin, mold: Mold) -> Bool {
 
 spec fn is_under_vacuum(air: Air) -> Bool {
   every pocket in air.pockets { pocket.reading() <= 11_000 }
+}
+
+spec fn is_tight(bag: Air) -> Bool {
+  every cells in bag.regions() { air.total_leak(bag.leaks, cells) <= 100 }
 }
 
 spec fn was_reached(mold: Mold, inlet: Int) -> Bool {
