@@ -3,7 +3,7 @@
 ## Open questions about the spec
 - **Does time pass by itself?** The spec doesn't say. A mold's clock stands still until a caller steps it or gives it a pace, so that a run can be repeated exactly.
 - **Does a passed leak test stay good?** Not if the bag is punctured or patched before the first inlet opens: the mold then needs a new test. After that it can't be tested again, so the pass stands.
-- **Must the vents be open for the leak test?** No, it goes by the pressure alone. So a bag that's punctured under vacuum, and then tested with its vents closed, passes with leaks of up to 142 Pa a minute, and not just 100.
+- **Must the vents be open for the leak test?** No. A bag that's already under vacuum may be tested with them closed, and is held to the same 100 Pa a minute. So a test can fail with a `loss` under 1,000, and then `leaks` shows why.
 - **May an operator open an inlet too soon?** Yes. The spec only holds automatic control to the front, and the dry island is what there is to learn from.
 - **Is a region whose only vents are closed cut off?** Yes, until one of them opens again.
 - **Must molds outlive the server, or belong to someone?** The spec asks for neither. They're kept in memory, and anyone who can connect may operate any of them.

@@ -69,10 +69,10 @@ There's one reply, after `end`. A mold has at most 16,384 cells, 256 on a side, 
 
 | Request | What it does |
 |-|-|
-| `test MOLD` | Starts the leak test: 120 s of pumping, then 300 s with the pump shut off. It passes if all of the bag ends within 1,000 Pa of a full vacuum. |
+| `test MOLD` | Starts the leak test: 120 s of pumping, then 300 s with the pump shut off. It passes if all of the bag ends within 1,000 Pa of a full vacuum, and no piece of cloth is losing more than 100 Pa a minute. |
 | `open MOLD VALVE`, `close MOLD VALVE` | Works an inlet or a vent. The resin is mixed, and starts to age, when the first inlet opens. |
 | `auto MOLD`, `manual MOLD` | Gives the valves to automatic control, or takes them back as they are. |
-| `leak MOLD X Y RATE`, `patch MOLD X Y` | Punctures the bag, at 1 to 20,000 Pa a minute, or mends it. With the vents open, the test tolerates 100 in all on each piece of cloth. |
+| `leak MOLD X Y RATE`, `patch MOLD X Y` | Punctures the bag, at 1 to 20,000 Pa a minute, or mends it. The leaks on a piece of cloth add up. |
 | `step MOLD SECONDS` | Simulates 1 to 86,400 seconds, and replies with the status. |
 | `pace MOLD N` | Runs the clock by itself, at up to 3,600 simulated seconds each real second. 0 stops it. |
 | `list`, `remove MOLD` | Lists the molds' names, or removes one. |
@@ -102,9 +102,9 @@ These hold for any mold, whatever is done to it. They stop at the mold itself: r
 
 **The leak test**
 - **No inlet is open, and no resin has been drawn, unless the leak test has passed.**
-- A test passes only at the end of its 420 seconds, and then exactly when every pocket of air is at 11,000 Pa or less.
+- A test passes only at the end of its 420 seconds, and then exactly when every pocket of air is at 11,000 Pa or less, and leaks at most 100 Pa a minute.
 - Before the infusion, any change to the leaks voids a test, and a second `test` sets a pass aside and starts from the beginning.
-- A bag that's cleared to begin its infusion leaks at most 142 Pa a minute in each piece of cloth, however its vents were worked. That the limit is 100 with the vents open, and that a tight bag gets low enough to pass, are only tested.
+- A bag that's cleared to begin its infusion leaks at most 100 Pa a minute in each piece of cloth, however its vents were worked. That a tight bag gets low enough to pass is only tested.
 
 **Automatic control**
 - **It opens a later inlet only if the cloth under it is already full of resin.** The first inlet waits too, once any cloth is wet.

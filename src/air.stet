@@ -178,6 +178,14 @@ pub fn Air.highest_pressure(self) -> Int? {
   @pockets.map(pocket => pocket.pressure()).max()
 }
 
+// How fast the leakiest pocket loses its vacuum with the pump off, or 0 if there are none.
+pub fn Air.highest_leak_rate(self) -> Int {
+  claim every cells in @regions() { total_leak(@leaks, cells) <= result }
+  claim result == 0 or any cells in @regions() { total_leak(@leaks, cells) == result }
+
+  @leak_rates().max() else 0
+}
+
 // With no rate, this patches the cell.
 pub fn Air.set_leak(edit self, cell: Int, leak_rate: LeakRate?) {
   claim if (old self).shows_leaks(0) { @shows_leaks(0) }

@@ -271,13 +271,14 @@ pub fn Mold.tick(edit self) {
   claim if old @has_set() { identical(@resin, old @resin) }
   claim if not @inlet_is_open.has(true) { @resin.drawn == old @resin.drawn }
 
-  // A test runs for 420 seconds, and then passes just if all of the bag is at 11 kPa or less.
+  // A test runs for 420 seconds, and then passes just if all of the bag is tight and under vacuum.
   claim if old @leak_test is :running(seconds) and seconds < 419 {
     @leak_test == :running(seconds + 1)
   }
 
   claim if old @leak_test is not :passed(_) {
-    (@leak_test is :passed(_)) == (old @leak_test == :running(419) and is_under_vacuum(@air))
+    (@leak_test is :passed(_))
+      == (old @leak_test == :running(419) and is_under_vacuum(@air) and is_tight(@air))
   }
 
   // A closed valve passes nothing, whatever the others are doing.
@@ -382,14 +383,14 @@ fn Mold.advance_leak_test(edit self) {
   proved require if @leak_test is :running(seconds) { @air.shows_leaks(seconds + 1) }
   claim identical(self, Mold { ..old self, leak_test: @leak_test })
   claim match old @leak_test {
-    :running(419) => (@leak_test is :passed(_)) == is_under_vacuum(@air)
+    :running(419) => (@leak_test is :passed(_)) == (is_under_vacuum(@air) and is_tight(@air))
     :running(seconds) => @leak_test == :running(seconds + 1)
     else => @leak_test == old @leak_test
   }
 
   :running(seconds) = @leak_test else return
   pressure = @air.highest_pressure() else panic("a test is only run on dry cloth")
-  @leak_test = leak_test.after_second(seconds, pressure)
+  @leak_test = leak_test.after_second(seconds, pressure, @air.highest_leak_rate())
   prove if @leak_test is :passed(_) {
     every cells in @air.regions() {
       7 * air.total_leak(@air.leaks, cells) <= pressure - air.full_vacuum
