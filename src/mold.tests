@@ -68,6 +68,15 @@ test "the test judges each piece of cloth by its own leaks, and reports the wors
   expect mold.leak_test == :failed(1_010)
 }
 
+test "a puncture spoils the vacuum no faster with the vent open than with it closed" {
+  var mold = plank()
+  mold.run(120)
+  mold.set_valve("tip", each(false, true))
+  mold.set_leak(3, 3, 18_000)
+  mold.run(5)
+  expect mold.air.highest_pressure() == 11_500
+}
+
 test "a piece of cloth with no vent fails the test" {
   var mold = Mold(layout_of("row 4 4 0 4;inlet in 0 0;vent out 1 0"))
   mold.run_leak_test()
