@@ -50,12 +50,19 @@ spec fn Pocket.shows_leak(self, rate: Int, seconds: Int) -> Bool {
   60 * @air >= (60 * full_vacuum + min(rate, 10_000) * seconds) * @volume
 }
 
+// Whether the pocket has gained no more air than a second of this leak, rounded up.
+spec fn Pocket.gained_at_most(self, was: Pocket, rate: Int) -> Bool {
+  @volume == was.volume and 60 * (@air - was.air) < rate * @volume + 60
+}
+
 // Air that's over the atmosphere's pressure lifts the bag and escapes.
 fn Pocket.set_air(edit self, air: Int) { @air = min(air, atmosphere * @volume) }
 
 // A second's pumping closes an eighth of the gap to the best vacuum that the leaks allow.
 fn Pocket.pump(edit self, leak_rate: Int) {
   proved require leak_rate >= 0
+
+  claim @gained_at_most(old self, leak_rate)
 
   // Pumping never gets below a full vacuum, and in two minutes it can't hide a leak.
   claim @cells == old @cells
@@ -87,6 +94,7 @@ proof fn reading_shows_leak(pocket: Pocket, rate: Int, seconds: Int) {
 fn Pocket.leak(edit self, leak_rate: Int) {
   proved require leak_rate >= 0
   claim @cells == old @cells
+  claim @gained_at_most(old self, leak_rate)
   claim every seconds in 0..420 {
     if (old self).shows_leak(leak_rate, seconds) { @shows_leak(leak_rate, seconds + 1) }
   }
@@ -232,6 +240,11 @@ fn Air.leak_rates(self) -> List<Int> {
 
 // Runs for a second, in which air leaks in, and is pumped out at these cells.
 pub fn Air.exchange(edit self, pumped_cells: [Size]) {
+  // Air gets in only through the leaks, and no faster than their rates, wherever the pump is.
+  claim every index, was in old @pockets {
+    @pockets[index].gained_at_most(was, total_leak(@leaks, was.cells))
+  }
+
   // A leak keeps showing through a test's seven minutes, if the pump is off after the first two.
   claim every seconds in 0..420 {
     if (old self).shows_leaks(seconds) and (seconds < 120 or pumped_cells.is_empty()) {
@@ -243,6 +256,7 @@ pub fn Air.exchange(edit self, pumped_cells: [Size]) {
   pumped = @pockets_at(pumped_cells)
   for index, edit pocket in @pockets {
     invariant every i in index..@pockets.size { @pockets[i] == (old @pockets)[i] }
+    invariant every i in 0..index { @pockets[i].gained_at_most((old @pockets)[i], leak_rates[i]) }
     invariant every i in 0..index {
       every seconds in 0..420 {
         if (old @pockets)[i].shows_leak(leak_rates[i], seconds)
