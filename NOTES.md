@@ -17,6 +17,7 @@
 6. A command that's refused changes nothing.
 7. Until the first inlet opens, a pass is the latest test's verdict on the bag as it is now.
 8. Wet cloth stays wet.
+9. Air gets into the bag no faster than its leaks' rates.
 
 ## Other rules
 - A long `step` isn't one change. Other clients see it progress and may act partway, and steps that overlap add up.
@@ -27,6 +28,7 @@
 - Automatic control never opens an inlet on a piece of cloth that resin can't reach. A piece with no vent fails the leak test.
 - Cells that touch only at a corner pass neither resin nor air, and a vent whose cell is wet draws no air.
 - A leak's rate is the same in a region of any size. A second `leak` in the same cell replaces its rate, and voids a test only if the rate is different.
+- The pump holds a leaking region short of a full vacuum by five minutes' worth of its leaks. After a puncture, the pressure rises to that at the leaks' own rate.
 - Once the resin has set, valves and leaks can't be changed, and only the clock moves.
 - The pot never runs out, a trap never fills, and every hose holds half a liter.
 - A mold's inlets, vents and sensors all have different names, but may share a cell.

@@ -58,7 +58,8 @@ spec fn Pocket.gained_at_most(self, was: Pocket, rate: Int) -> Bool {
 // Air that's over the atmosphere's pressure lifts the bag and escapes.
 fn Pocket.set_air(edit self, air: Int) { @air = min(air, atmosphere * @volume) }
 
-// A second's pumping closes an eighth of the gap to the best vacuum that the leaks allow.
+// A second's pumping closes an eighth of the gap to the best vacuum that the leaks allow. A
+// pocket that's below that vacuum rises to it only as fast as its leaks let air in.
 fn Pocket.pump(edit self, leak_rate: Int) {
   proved require leak_rate >= 0
 
@@ -73,7 +74,8 @@ fn Pocket.pump(edit self, leak_rate: Int) {
   best = min(full_vacuum + pump_lag_minutes * leak_rate, atmosphere)
   pumped = best + (@pressure() - best) * 7 / 8
   spec before = self
-  @set_air(pumped * @volume)
+  @leak(leak_rate)
+  @air = min(@air, pumped * @volume)
   prove every seconds in 0..120 {
     if before.shows_leak(leak_rate, seconds) { @shows_leak(leak_rate, seconds + 1) }
   } by {

@@ -22,6 +22,9 @@ test "leaks weaken the vacuum, and spoil it once the pump is shut off" {
   air.set_leak(1, 100)
   air.set_leak(2, 200)
   run(edit air, 120, [4])
+  expect air.pressure_at(0) == 10_600
+
+  run(edit air, 600, [4])
   expect air.pressure_at(0) == 11_500
 
   run(edit air, 60, [])

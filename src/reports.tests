@@ -47,19 +47,19 @@ test "closing the only vent cuts all of the dry cloth off" {
 test "each report describes an infusion that's under way" {
   mold = spoiled(80)
   expect write(mold, :status)
-    == "ok time=500 pace=0 mode=manual phase=infusing test=passed loss=0 pressure=11753 wet=9 dry=25 islands=1"
+    == "ok time=500 pace=0 mode=manual phase=infusing test=passed loss=0 pressure=11750 wet=9 dry=25 islands=1"
   expect write(mold, :map) == "ok 3\n!!!!!!###.._\n!!!!!!###...\n!!!!!!###.._"
   expect write(mold, :front) == "ok 6\nx=6 y=0\nx=8 y=0\nx=6 y=1\nx=8 y=1\nx=6 y=2\nx=8 y=2"
   expect write(mold, :islands)
-    == "ok 1\nx=0 y=0 cells=18 pressure=11753 left=0 top=0 right=5 bottom=2"
+    == "ok 1\nx=0 y=0 cells=18 pressure=11750 left=0 top=0 right=5 bottom=2"
   expect write(mold, :leaks) == "ok 1\nx=7 y=1 rate=30 state=plugged"
   expect write(mold, :sensors).lines() == [
     "ok 2",
-    "name=near x=6 y=1 cloth=wet pressure=43667 arrived=453",
-    "name=far x=1 y=0 cloth=dry pressure=11753 arrived=-",
+    "name=near x=6 y=1 cloth=wet pressure=43680 arrived=453",
+    "name=far x=1 y=0 cloth=dry pressure=11750 arrived=-",
   ]
   expect write(mold, :resin)
-    == "ok drawn=4912183 cloth=4412183 hoses=500000 traps=0 age=80 viscosity=200"
+    == "ok drawn=4912680 cloth=4412680 hoses=500000 traps=0 age=80 viscosity=200"
 }
 
 test "the island is squeezed, but is still there when the resin sets" {
@@ -68,12 +68,12 @@ test "the island is squeezed, but is still there when the resin sets" {
     == "ok time=3420 pace=0 mode=manual phase=set test=passed loss=0 pressure=92894 wet=31 dry=3 islands=1"
   expect write(mold, :map) == "ok 3\n!##########_\n!###########\n!##########_"
   expect write(mold, :resin)
-    == "ok drawn=25780102 cloth=15490469 hoses=1000000 traps=9289633 age=3000 viscosity=-"
+    == "ok drawn=25780520 cloth=15490615 hoses=1000000 traps=9289905 age=3000 viscosity=-"
   expect write(mold, :valves).lines() == [
     "ok 3",
     "name=root x=0 y=1 cloth=dry kind=inlet valve=closed hose=0",
     "name=mid x=7 y=1 cloth=wet kind=inlet valve=open hose=500000",
-    "name=tip x=11 y=1 cloth=wet kind=vent valve=open hose=500000 trap=9289633",
+    "name=tip x=11 y=1 cloth=wet kind=vent valve=open hose=500000 trap=9289905",
   ]
 }
 
