@@ -68,3 +68,26 @@ test "a paced mold that's also stepped counts the seconds of both" {
 
   expect time_of("blade") == 3_600 + 2 * 2_500
 }
+
+// A process that's held up finds that the clock has moved on without it.
+shared type HeldUpClock { lost: Duration = 0s }
+
+HeldUpClock is Clock {
+  fn now(self) -> Moment { Clock.now() + @lost }
+
+  fn monotonic(self) -> MonotonicTime { Clock.monotonic() + @lost }
+
+  fn monotonic_micros(self) -> Int { Clock.monotonic_micros() + @lost.micros() }
+}
+
+test "a server that was held up doesn't make up a beat" with Clock = HeldUpClock {} {
+  create("blade")
+  set_pace("blade", 100)
+  tasks.cancel_when(() => {
+    _ = tasks.sleep(1500ms)
+    Clock.lost = 4s
+    _ = tasks.sleep(1s)
+  }, keep_pace)
+
+  expect time_of("blade") == 200
+}
