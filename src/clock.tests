@@ -91,3 +91,29 @@ test "a server that was held up doesn't make up a beat" with Clock = HeldUpClock
 
   expect time_of("blade") == 200
 }
+
+type Fifths = Int where 0 <= it <= 50
+type Stalls = List<Fifths> where it.size <= 8
+
+test "however the server stalls, a mold advances just once in each real second that it sees" (
+  stalls: Stalls,
+) with Clock = HeldUpClock {} {
+  create("blade")
+  set_pace("blade", 1)
+  start = Clock.monotonic()
+  tasks.cancel_when(() => {
+    // This looks halfway between the moments at which a beat can fall.
+    _ = tasks.sleep(1100ms)
+    for fifths in stalls {
+      before = time_of("blade")
+      Clock.lost += 200ms * fifths
+      while time_of("blade") == before { _ = tasks.sleep(200ms) }
+
+      woken = (Clock.monotonic() - start).seconds()
+      for _ in 0..10 {
+        expect time_of("blade") == before + 1 + (Clock.monotonic() - start).seconds() - woken
+        _ = tasks.sleep(200ms)
+      }
+    }
+  }, keep_pace)
+}
