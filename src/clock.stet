@@ -21,7 +21,8 @@ pub fn step(name: Str, seconds: Int) {
 pub fn keep_pace() {
   var next_beat = Clock.monotonic() + 1s
   while tasks.sleep(max(next_beat - Clock.monotonic(), 0s)) is :woke {
-    next_beat = max(next_beat + 1s, Clock.monotonic())
+    missed_count = (Clock.monotonic() - next_beat).seconds()
+    next_beat += 1s * (missed_count + 1)
     shared_state.change(Shared, (state, _) => state.begin_beat())
     while run_round() and Clock.monotonic() < next_beat {}
   }
