@@ -89,6 +89,14 @@ test "a shutdown doesn't wait for an idle client" {
   })
 }
 
+test "a shutdown stops a long step without waiting for it" {
+  with_server(() => {
+    expect outcome("a", "create blade\n{strip}") == "ok"
+    (stepping, _) = tasks.all(() => outcome("a", "step blade 86400"), () => send_sigterm())
+    expect stepping == "stopping"
+  })
+}
+
 // Returns the value of a field in a mold's status.
 fn status_field(mold: Str, key: Str) -> Text {
   reply = send("poller", "status {mold}")
