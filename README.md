@@ -115,7 +115,7 @@ These hold for any mold, whatever is done to it. They stop at the mold itself: r
 - **Resin drawn equals the resin in the cloth, hoses and traps.** None of them holds a negative amount, and no hose is overfull.
 - Resin enters the cloth only at an open inlet, leaves it only at an open vent, and goes only between cells that share a side. A closed valve's hose and trap don't change, whatever the other valves are doing.
 - Wet cloth stays wet.
-- Once it's mixed, the resin ages with the clock until its gel time, and from then on none moves.
+- The resin is mixed only when an inlet first opens. It then ages with the clock until its gel time, and from then on none moves.
 
 **What callers poll**
 - The pockets of air are just the connected regions of dry cloth, and the islands are just those with no open vent.

@@ -32,6 +32,13 @@ pub type Mold {
     every amount in @resin.cloth { amount == 0 }
   }
 
+  // The claims on a pass end once the resin is mixed, and only the opening of an inlet mixes it.
+  claim every pub method {
+    if old @resin_age is none and @resin_age is some(age) {
+      @inlet_is_open.has(true) and age == @time - old @time
+    }
+  }
+
   // A pass is true of the bag as it is now. Until the infusion begins, the leaks in each piece of
   // cloth add up to at most 100 Pa a minute, however the vents were worked.
   claim if @resin_age is none and @leak_test is :passed(_) { is_tight(@air) }
@@ -367,6 +374,9 @@ spec fn was_reached(mold: Mold, inlet: Int) -> Bool {
 
 // A failed test is left for an operator, since another would fail too until the bag is patched.
 fn Mold.run_control(edit self) {
+  // This keeps the proofs of `tick` short.
+  claim if @resin_age != old @resin_age { @resin_age == 0 and @inlet_is_open.has(true) }
+
   if @leak_test is :untested { @leak_test = :running(0) }
 
   for vent in 0..@vent_is_open.size {

@@ -235,6 +235,14 @@ test "an inlet whose hose is full draws no more once it's closed, though another
   expect mold.resin.cloth[..4].sum() == left_half and mold.resin.cloth[8] > 0
 }
 
+test "closing an inlet doesn't mix the resin, so a puncture still voids the pass" {
+  var mold = plank()
+  mold.run_leak_test()
+  mold.set_valve("root", false)
+  mold.set_leak(3, 3, 500)
+  expect mold.resin_age is none and mold.leak_test == :untested
+}
+
 test "the resin ages from the first opening, and once it has set nothing can be changed" {
   var mold = infusing(strip(gel_time: 100), "in")
   mold.run(50)
