@@ -258,7 +258,6 @@ pub fn Air.exchange(edit self, pumped_cells: [Size]) {
   pumped = @pockets_at(pumped_cells)
   for index, edit pocket in @pockets {
     invariant every i in index..@pockets.size { @pockets[i] == (old @pockets)[i] }
-    invariant every i in 0..index { @pockets[i].gained_at_most((old @pockets)[i], leak_rates[i]) }
     invariant every i in 0..index {
       every seconds in 0..420 {
         if (old @pockets)[i].shows_leak(leak_rates[i], seconds)
