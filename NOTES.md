@@ -3,6 +3,7 @@
 ## Open questions about the spec
 - **Does time pass by itself?** The spec doesn't say. A mold's clock stands still until a caller steps it or gives it a pace, so that a run can be repeated exactly.
 - **Does a passed leak test stay good?** Not if the bag is punctured or patched before the first inlet opens: the mold then needs a new test. After that it can't be tested again, so the pass stands.
+- **Should a pass lapse if the vacuum is lost?** It doesn't. If the vents are closed after the test and a small leak fills the bag, an inlet may still open, and the resin then ages without flowing until a vent opens. The alternative is to refuse the first opening while the bag is over 11,000 Pa.
 - **Must the vents be open for the leak test?** No. A bag that's already under vacuum may be tested with them closed, and is held to the same 100 Pa a minute. So a test can fail with a `loss` under 1,000, and then `leaks` shows why.
 - **May an operator open an inlet too soon?** Yes. The spec only holds automatic control to the front, and the dry island is what there is to learn from.
 - **Is a region whose only vents are closed cut off?** Yes, until one of them opens again.
@@ -22,6 +23,7 @@
 ## Other rules
 - A long `step` isn't one change. Other clients see it progress and may act partway, and steps that overlap add up.
 - A `step` that's cut short, by a shutdown (`err stopping`) or the mold's removal (`err no_mold`), is the exception to rule 6: the seconds that it had run aren't undone. One whose client disconnects runs to its end.
+- Replies to requests that are sent together may come together, so one can wait for a long `step` that was sent after it.
 - A paced mold advances once in each real second. If the server can't keep up, it runs slowly and doesn't catch up later.
 - After a failed test, automatic control waits. It tests again when the bag is punctured or patched, or an operator sends `test`.
 - When automatic control takes over, it closes any inlet that resin hasn't reached, and reopens any vent whose trap is empty. If some cloth is already wet, the first inlet waits for resin like the others.
@@ -32,4 +34,5 @@
 - Once the resin has set, valves and leaks can't be changed, and only the clock moves.
 - The pot never runs out, a trap never fills, and every hose holds half a liter.
 - A mold's inlets, vents and sensors all have different names, but may share a cell.
+- When memory is short, `create` gets `err full`. Changing a very large mold may then end the connection, and leaves the mold as it was.
 - Blank lines are ignored. A request's line is at most 2,048 bytes, and a layout at most 1,024 lines and 128 KiB.

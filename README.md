@@ -125,9 +125,10 @@ These hold for any mold, whatever is done to it. They stop at the mold itself: r
 
 ## What's only tested
 
-- How fast resin and air move, and so the pressures and the times.
+- How fast resin and air move, and so the pressures and the times. It's proved, though, that the pump never makes a leak worse.
+- That no resin strays outside the blade.
 - The text of each reply, an island's bounds and a sensor's arrival time. The listings are compared with a plain model on random molds.
 - Parsing requests and layouts, and that each command does through the server what it does to a mold, in every phase.
-- Long steps, pacing, clients that act at once, shutting down, and the largest mold.
+- Long steps, pacing, clients that act at once, a server that stalls, shutting down, and the largest mold, even with a leak in every cell.
 
 Indexes and arithmetic that the compiler couldn't prove safe are checked at run time, and the proofs say nothing of a change that fails such a check. It's meant to end that connection or stop that mold's clock, and leave the mold as it was before that change. No test makes one fail, and none runs the server out of memory or connections.
