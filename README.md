@@ -63,7 +63,7 @@ Time is in simulated seconds, resin in microliters, and pressure in absolute pas
     gel SECONDS       how long the resin takes to set: 14,400 by default, 86,400 at most
     end
 
-There's one reply, after `end`. A mold has at most 16,384 cells, 256 on a side, and 64 each of inlets, vents and sensors. The server holds 256 molds. A new mold's inlets are closed, its vents are open, its pump is running and its clock is stopped.
+There's one reply, after `end`. If a fitting is off the cloth, it's `err no_cloth`, ending with the `name`, `x` and `y` of the first. A mold has at most 16,384 cells, 256 on a side, and 64 each of inlets, vents and sensors. The server holds 256 molds. A new mold's inlets are closed, its vents are open, its pump is running and its clock is stopped.
 
 ### Operating it
 

@@ -12,6 +12,10 @@ const default_gel_time = 14_400
 // An inlet, a vent or a sensor.
 pub data Fitting { name: Name, cell: Size }
 
+// A layout is refused with this, in place of a plain `no_cloth`, so that the client can be told
+// where.
+pub data OffCloth { name: Name, x: Int, y: Int }
+
 pub type Layout {
   pub readonly grid: Grid,
   pub readonly inlets: List<Fitting>,  // Automatic control begins with the first.
@@ -62,5 +66,13 @@ fn parse_thickness(word: Str) -> Thickness {
 }
 
 fn parse_fitting(grid: Grid, name: Str, x: Str, y: Str) -> Fitting {
-  Fitting { name: parse_name(name), cell: grid.cloth_at(parse_number(x), parse_number(y)) }
+  checked_name = parse_name(name)
+  Fitting {
+    name: checked_name,
+    cell: cell_under(grid, checked_name, parse_number(x), parse_number(y)),
+  }
+}
+
+fn cell_under(grid: Grid, name: Name, x: Int, y: Int) -> Size {
+  grid.cloth_at(x, y) catch :no_cloth { fail OffCloth { name, x, y } }
 }

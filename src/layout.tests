@@ -39,8 +39,34 @@ test "a bad layout is refused with its reason" {
 }
 
 fn refusal_of(text: Str) -> Refusal? {
-  _ = layout_of(text) catch reason { return reason }
+  _ = layout_of(text) catch reason {
+    return match reason {
+      Refusal(refusal) => refusal
+      OffCloth(_) => :no_cloth
+    }
+  }
+
   none
+}
+
+test "the first fitting that's off the cloth is named, whatever its kind" {
+  expect layout_of("sensor s 1 0;vent v 2 0;inlet a 0 7;row 1 0") fails OffCloth {
+    name: "s",
+    x: 1,
+    y: 0,
+  }
+
+  expect layout_of("sensor s 0 0;vent v 2 0;inlet a 0 7;row 1 0") fails OffCloth {
+    name: "v",
+    x: 2,
+    y: 0,
+  }
+
+  expect layout_of("sensor s 0 0;vent v 0 0;inlet a 0 7;row 1 0") fails OffCloth {
+    name: "a",
+    x: 0,
+    y: 7,
+  }
 }
 
 fn fitted_sheet(width: Size, height: Size) -> Text {

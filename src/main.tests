@@ -40,6 +40,15 @@ test "a mold is created once, and a refused layout gets a single reply" {
   })
 }
 
+test "a layout's no_cloth says which fitting and where, and a leak's doesn't" {
+  with_server(() => {
+    expect send("a", "create blade\nsensor s 9 0\n{strip}")
+      == "err no_cloth there's no cloth at that position name=s x=9 y=0"
+    expect outcome("a", "create blade\n{strip}") == "ok"
+    expect send("a", "leak blade 9 0 5") == "err no_cloth there's no cloth at that position"
+  })
+}
+
 test "of clients that create the same mold at once, only one succeeds" {
   with_server(() => {
     outcomes = simulate(
@@ -299,7 +308,7 @@ fn request_for(name: Str, command: Command) -> Text {
 fn after(take molds: Map<Text, Mold>, name: Str, command: Command) -> Map<Text, Mold> {
   if command is :create {
     if molds.has(name) { fail Refusal.exists }
-    molds[name] = Mold(layout_of(patchwork))
+    molds[name] = Mold(layout_of(patchwork) catch _ { panic("the layout is a good one") })
   }
 
   edit mold = molds.get(name) else fail Refusal.no_mold

@@ -4,7 +4,7 @@ import shared_state
 import server/config
 import server/listener
 import ./clock
-import ./layout
+import ./layout { OffCloth }
 import ./mold { Mold }
 import ./protocol { Operation, Request }
 import ./refusal { Refusal }
@@ -55,7 +55,10 @@ fn read_layout(edit connection: listener.Connection) -> List<Text> {
 fn respond(request: Request, layout_lines: [Text]) -> Text {
   match request {
     :create(name) => {
-      plan = layout.parse(layout_lines)
+      plan = layout.parse(layout_lines) catch OffCloth(place) {
+        return "{refusal_reply(:no_cloth)} name={place.name} x={place.x} y={place.y}"
+      }
+
       if not config.has_memory_for_growth() { fail Refusal.full }
       shared_state.change(Shared, (state, _) => state.create(name, Mold(plan)))
       "ok width={plan.grid.width} height={plan.grid.height()}"
