@@ -2,10 +2,13 @@
 import ./layout { Layout }
 import ./resin { Resin, wet_at }
 
-// The first inlet starts the infusion, and from then on an inlet waits for resin to reach it. So
-// if an operator has started somewhere else, the first inlet waits too.
+// A later inlet waits for resin to reach all of its cells. The first starts the infusion, and wets
+// its own cells unevenly, so one of them is enough. If an operator has started somewhere else, it
+// waits for that one.
 pub fn wants_inlet_open(layout: Layout, resin: Resin, inlet: Int) -> Bool {
-  resin.is_wet(layout.inlets[inlet].cell) or (inlet == 0 and not has_wet_cloth(resin))
+  cells = layout.inlets[inlet].cells
+  if inlet > 0 { return resin.are_all_wet(cells) }
+  cells.any(cell => resin.is_wet(cell)) or not has_wet_cloth(resin)
 }
 
 // A vent that has begun to fill its trap only wastes resin. Closing it also lets the pressure build

@@ -108,3 +108,38 @@ test "automatic control closes a vent once resin shows in its trap" {
   mold.tick()
   expect mold.vent_is_open == [false, true]
 }
+
+// The thick cells take the longest to wet.
+fn two_lines() -> Mold {
+  Mold(layout_of("{"row 2 2 20;".repeat(4)}inlet first 0 0 2 0;inlet second 0 1 2 1;vent out 2 3"))
+}
+
+test "the first line stays open while it's partly wet, and a later one waits to be all wet" {
+  var mold = two_lines(), partly_wet_counts = [0, 0]
+  mold.set_mode(:auto)
+  run(edit mold, 420)
+  while not mold.is_all_wet() {
+    wet_counts = [[0, 1, 2], [3, 4, 5]].map(row => row.count(cell => mold.resin.is_wet(cell)))
+    mold.tick()
+    expect mold.inlet_is_open == [true, wet_counts[1] == 3]
+    for line, count in wet_counts {
+      if 0 < count < 3 { partly_wet_counts[line] += 1 }
+    }
+  }
+
+  expect partly_wet_counts.all(count => count > 0)
+}
+
+test "on taking over, it closes a later line that's partly wet, and a first that's all dry" {
+  var mold = two_lines()
+  mold.start_leak_test()
+  run(edit mold, 420)
+  mold.set_valve("second", true)
+  run(edit mold, 7)
+  expect mold.wet_cell_count() == 2
+
+  mold.set_valve("first", true)
+  mold.set_mode(:auto)
+  mold.tick()
+  expect mold.inlet_is_open == [false, false]
+}

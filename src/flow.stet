@@ -40,11 +40,13 @@ pub fn pressure(resin: Resin, air: Air, cell: Int) -> Int {
   air.pressure_at(cell) else panic("cloth that isn't wet is in a pocket")
 }
 
-// The pot is at the atmosphere's pressure, and an open inlet brings its cell up toward that.
-pub fn feed(edit resin: Resin, air: Air, inlet: Int, cell: Int, fluidity: Fluidity) {
-  drop = atmosphere - pressure(resin, air, cell)
-  if drop <= 0 { return }
-  resin.draw(inlet, cell, full_lift(resin, cell) * drop * fluidity / (pressure_range * fresh))
+// The pot is at the atmosphere's pressure, and an open inlet brings its cells up toward that.
+pub fn feed(edit resin: Resin, air: Air, inlet: Int, cells: [Size], fluidity: Fluidity) {
+  for cell in cells {
+    drop = atmosphere - pressure(resin, air, cell)
+    if drop <= 0 { continue }
+    resin.draw(inlet, cell, full_lift(resin, cell) * drop * fluidity / (pressure_range * fresh))
+  }
 }
 
 // Every cell's pressure is read before any resin moves, so that no direction is favored.

@@ -1,5 +1,6 @@
 // What an engineer gives to make a mold: the cloth, what's fitted to it, and the resin's gel time.
 import ./grid { Grid, Thickness }
+import ./path { Point }
 import ./refusal { Refusal }
 import ./words { Name, parse_name, parse_number }
 
@@ -9,8 +10,8 @@ const max_fittings = 64  // of each kind
 pub type GelTime = Int where 1 <= it <= 86_400
 const default_gel_time = 14_400
 
-// An inlet, a vent or a sensor.
-pub data Fitting { name: Name, cell: Size }
+// An inlet, a vent or a sensor, and the cells under it in the order of its path. A sensor has one.
+pub data Fitting { name: Name, cells: List<Size> } where not cells.is_empty()
 
 // A layout is refused with this, in place of a plain `no_cloth`, so that the client can be told
 // where.
@@ -30,11 +31,12 @@ pub fn parse(lines: [Text]) -> Layout {
   var inlets = List<Fitting>(), vents = List<Fitting>(), sensors = List<Fitting>()
   var gel_time: GelTime? = none
   for line in lines {
-    match line.words().list() {
+    words = line.words().list()
+    match words {
       [] | ["row", ..] => {}
-      ["inlet", name, x, y] => inlets.push(parse_fitting(grid, name, x, y))
-      ["vent", name, x, y] => vents.push(parse_fitting(grid, name, x, y))
-      ["sensor", name, x, y] => sensors.push(parse_fitting(grid, name, x, y))
+      ["inlet", name, ..] => inlets.push(parse_fitting(grid, name, words[2..]))
+      ["vent", name, _, _] => vents.push(parse_fitting(grid, name, words[2..]))
+      ["sensor", name, _, _] => sensors.push(parse_fitting(grid, name, words[2..]))
       ["gel", seconds] => {
         if gel_time is not none { fail Refusal.duplicate }
         gel_time = GelTime.of(parse_number(seconds)) else fail Refusal.bad_number
@@ -65,14 +67,24 @@ fn parse_thickness(word: Str) -> Thickness {
   Thickness.of(parse_number(word)) else fail Refusal.bad_number
 }
 
-fn parse_fitting(grid: Grid, name: Str, x: Str, y: Str) -> Fitting {
-  checked_name = parse_name(name)
-  Fitting {
-    name: checked_name,
-    cell: cell_under(grid, checked_name, parse_number(x), parse_number(y)),
-  }
+fn parse_fitting(grid: Grid, name_word: Str, numbers: [Str]) -> Fitting {
+  if numbers.is_empty() or numbers.size % 2 != 0 { fail Refusal.bad_line }
+  name = parse_name(name_word)
+  points =
+    numbers.chunks(2).map(pair => Point { x: parse_number(pair[0]), y: parse_number(pair[1]) })
+
+  // The listed points are checked first, which also keeps every leg within the grid.
+  for point in points { _ = cell_under(grid, name, point) }
+
+  var cells = List<Size>(), is_passed = List.filled(grid.size(), false)
+  path.walk(points, point => {
+    cell = cell_under(grid, name, point)
+    if not replace(edit is_passed[cell], true) { cells.push(cell) }
+  })
+
+  Fitting { name, cells }
 }
 
-fn cell_under(grid: Grid, name: Name, x: Int, y: Int) -> Size {
-  grid.cloth_at(x, y) catch :no_cloth { fail OffCloth { name, x, y } }
+fn cell_under(grid: Grid, name: Name, point: Point) -> Size {
+  grid.cloth_at(point.x, point.y) catch :no_cloth { fail OffCloth { name, x: point.x, y: point.y } }
 }

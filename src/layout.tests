@@ -4,9 +4,9 @@ test "a layout's lines may come in any order" {
   layout = layout_of("vent out 2 1;row 4 5 0;gel 600;;row 6 7 8;inlet in 0 0;sensor mid 1 1")
   expect (layout.grid.width, layout.grid.height()) == (3, 2)
   expect layout.grid.thickness == [4, 5, 0, 6, 7, 8]
-  expect layout.inlets == [Fitting { name: "in", cell: 0 }]
-  expect layout.vents == [Fitting { name: "out", cell: 5 }]
-  expect layout.sensors == [Fitting { name: "mid", cell: 4 }]
+  expect layout.inlets == [Fitting { name: "in", cells: [0] }]
+  expect layout.vents == [Fitting { name: "out", cells: [5] }]
+  expect layout.sensors == [Fitting { name: "mid", cells: [4] }]
   expect layout.gel_time == 600
 }
 
@@ -30,6 +30,10 @@ test "a bad layout is refused with its reason" {
     ("sensor s 0 9223372036854775807", :no_cloth),
     ("sensor s! 0 0", :bad_name),
     ("sensor s 0", :bad_line),
+    ("sensor s 0 0 0 0", :bad_line),
+    ("inlet c", :bad_line),
+    ("inlet c 0 0 2", :bad_line),
+    ("inlet c 9 0 1 x", :bad_number),
     ("pump p 0 0", :bad_line),
   ] {
     expect refusal_of("row 1 1 0;inlet a 0 0;vent b 1 0;{extra}") == reason
@@ -66,6 +70,23 @@ test "the first fitting that's off the cloth is named, whatever its kind" {
     name: "a",
     x: 0,
     y: 7,
+  }
+}
+
+test "a line's cells are in the order of its path, and each counts the first time" {
+  layout = layout_of("{sheet(3, 3)}inlet a 2 1 0 1 1 0 1 2 1 1;inlet b 0 1 1 1;vent v 0 0")
+  expect layout.inlets.map(inlet => inlet.cells) == [[5, 4, 3, 1, 7], [3, 4]]
+}
+
+test "a line is refused at its first listed point off the cloth, or else the first on its path" {
+  for (points, x, y) in [
+    ("0 0 2 0", 1, 0),
+    ("4 0 0 0", 3, 0),
+    ("0 0 2 0 9 0", 9, 0),
+    ("0 0 2 0 3 0 9 0", 3, 0),
+    ("0 0 9223372036854775807 9223372036854775807", Int.max_value(), Int.max_value()),
+  ] {
+    expect layout_of("row 2 0 2 0 2;vent v 2 0;inlet a {points}") fails OffCloth { name: "a", x, y }
   }
 }
 

@@ -128,7 +128,7 @@ pub fn Mold.open_vent_cells(self) -> List<Size> {
 
   var cells = List<Size>()
   for index, vent in @layout.vents {
-    if @vent_is_open[index] { cells.push(vent.cell) }
+    if @vent_is_open[index] { cells.push(vent.cells[0]) }
   }
 
   cells
@@ -136,7 +136,7 @@ pub fn Mold.open_vent_cells(self) -> List<Size> {
 
 spec fn has_open_vent(mold: Mold, cell: Int) -> Bool {
   any index, vent in mold.layout.vents {
-    vent.cell == cell and mold.vent_is_open.get(index) == true
+    vent.cells[0] == cell and mold.vent_is_open.get(index) == true
   }
 }
 
@@ -291,7 +291,8 @@ pub fn Mold.tick(edit self) {
   // A closed valve passes nothing, whatever the others are doing.
   claim closed_valves_passed_nothing(old @resin, self)
 
-  // Only automatic control opens an inlet, and a later one only if its cloth was already full.
+  // Only automatic control opens an inlet, and a later one only if all of its cloth was already
+  // full.
   claim @inlet_is_open.size == old @inlet_is_open.size
   claim every inlet in 0..@inlet_is_open.size {
     if @inlet_is_open[inlet] and not (old @inlet_is_open)[inlet] {
@@ -299,7 +300,7 @@ pub fn Mold.tick(edit self) {
     }
   }
 
-  // The first inlet has to wait too, once any cloth is wet.
+  // Once any cloth is wet, the first inlet has to wait too, for one of its cells.
   claim if @inlet_is_open.first() == true and (old @inlet_is_open).first() == false {
     was_reached(old self, 0) or every cell in 0..@resin.pores.size { not wet_at(old @resin, cell) }
   }
@@ -366,10 +367,14 @@ spec fn is_tight(bag: Air) -> Bool {
   every cells in bag.regions() { air.total_leak(bag.leaks, cells) <= 100 }
 }
 
+// Whether resin has filled any cell under the first inlet, or every cell under a later one.
 spec fn was_reached(mold: Mold, inlet: Int) -> Bool {
-  cell = mold.layout.inlets.get(inlet)?.cell else return false
-  pores = mold.resin.pores.get(cell) else return false
-  pores > 0 and mold.resin.cloth.get(cell) is some(held) and held >= pores
+  line = mold.layout.inlets.get(inlet) else return false
+  if inlet == 0 {
+    any cell in line.cells { wet_at(mold.resin, cell) }
+  } else {
+    every cell in line.cells { wet_at(mold.resin, cell) }
+  }
 }
 
 // A failed test is left for an operator, since another would fail too until the bag is patched.
@@ -419,13 +424,13 @@ fn Mold.move_resin(edit self) {
   claim closed_valves_passed_nothing(old @resin, self)
 
   // A full hose doesn't show what goes through it, so these are about each call. Resin enters only
-  // at an open inlet's own cell, and leaves only at an open vent's.
+  // at an open inlet's own cells, and leaves only at an open vent's.
   claim before Resin.draw(_, inlet, cell, _) {
-    (old @inlet_is_open).get(inlet) == true and (old @layout).inlets.get(inlet)?.cell == cell
+    (old @inlet_is_open).get(inlet) == true and is_under((old @layout).inlets, inlet, cell)
   }
 
   claim before Resin.bleed(_, cell, vent, _) {
-    (old @vent_is_open).get(vent) == true and (old @layout).vents.get(vent)?.cell == cell
+    (old @vent_is_open).get(vent) == true and is_under((old @layout).vents, vent, cell)
   }
 
   age = @resin_age else return
@@ -433,22 +438,26 @@ fn Mold.move_resin(edit self) {
   for index, inlet in @layout.inlets {
     invariant only_soaks(old @resin, @resin)
 
-    if @inlet_is_open[index] { flow.feed(edit @resin, @air, index, inlet.cell, fluidity) }
+    if @inlet_is_open[index] { flow.feed(edit @resin, @air, index, inlet.cells, fluidity) }
   }
 
   flow.spread(edit @resin, @air, @layout, fluidity)
   for index, vent in @layout.vents {
     invariant only_soaks(old @resin, @resin)
 
-    if @vent_is_open[index] { flow.drain(edit @resin, index, vent.cell, fluidity) }
+    if @vent_is_open[index] { flow.drain(edit @resin, index, vent.cells[0], fluidity) }
   }
 
   @air.make_way(@layout.grid, @resin)
   @resin_age = age + 1
 }
 
+spec fn is_under(valves: [Fitting], index: Int, cell: Int) -> Bool {
+  valves.get(index) is some(valve) and valve.cells.any(each => each == cell)
+}
+
 fn Mold.record_arrivals(edit self) {
   for index, sensor in @layout.sensors {
-    if @arrivals[index] is none and @resin.is_wet(sensor.cell) { @arrivals[index] = @time }
+    if @arrivals[index] is none and @resin.is_wet(sensor.cells[0]) { @arrivals[index] = @time }
   }
 }

@@ -258,6 +258,33 @@ test "the resin ages from the first opening, and once it has set nothing can be 
   expect mold.set_leak(0, 0, 5) fails :set
 }
 
+// ## Lines
+
+test "a feed line fills its hose before any cloth, and serves its cells in order" {
+  var mold = infusing(Mold(layout_of("row 2 2 20;inlet line 0 0 2 0;vent out 0 0")), "line")
+  mold.run(2)
+  expect mold.resin.inlet_hoses == [1_200_000] and mold.resin.cloth == [0, 0, 0]
+
+  mold.tick()
+  expect mold.resin.inlet_hoses == [1_500_000] and mold.resin.cloth == [0, 0, 300_000]
+}
+
+test "a feed line, open or closed, carries no resin from one of its cells to another" {
+  var mold = Mold(layout_of("row 2 0;row 0 99;inlet line 0 0 1 1;vent a 0 0;vent b 1 1"))
+  mold = infusing(mold, "line")
+  mold.set_valve("a", false)
+  mold.run(3)
+  expect mold.resin.inlet_hoses == [1_000_000] and mold.resin.cloth[0] > 0
+
+  mold.set_valve("line", each(false, true))
+  for _ in 0..100 {
+    before = copy mold.resin
+    mold.tick()
+    expect mold.resin.cloth[0] >= before.cloth[0]
+    if not mold.inlet_is_open[0] { expect mold.resin.cloth[0] == before.cloth[0] }
+  }
+}
+
 // ## The limits
 
 fn Mold.puncture_everywhere(edit self, leak_rate: LeakRate) {

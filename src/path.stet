@@ -4,7 +4,7 @@ pub data Point { x: Int, y: Int }
 
 // Visits the first point, and then each step of each leg. A cell that's passed again is visited
 // again.
-pub fn walk(points: [Point], visit: fn(Point)) {
+pub fn walk<E>(points: [Point], visit: fn(Point) fails E) {
   visit(points[0])
   for leg in 1..points.size {
     from = points[leg - 1]

@@ -123,7 +123,7 @@ fn valve_field(is_open: Bool) -> Str {
 fn sensors(mold: Mold) -> List<Text> {
   var lines = List<Text>()
   for index, sensor in mold.layout.sensors {
-    pressure = flow.pressure(mold.resin, mold.air, sensor.cell)
+    pressure = flow.pressure(mold.resin, mold.air, sensor.cells[0])
     arrived = or_dash(mold.arrivals[index])
     lines.push("{fitting_fields(mold, sensor)} pressure={pressure} arrived={arrived}")
   }
@@ -132,6 +132,6 @@ fn sensors(mold: Mold) -> List<Text> {
 }
 
 fn fitting_fields(mold: Mold, fitting: Fitting) -> Text {
-  cloth = if mold.resin.is_wet(fitting.cell) { "wet" } else { "dry" }
-  "name={fitting.name} {position(mold, fitting.cell)} cloth={cloth}"
+  cloth = if mold.resin.are_all_wet(fitting.cells) { "wet" } else { "dry" }
+  "name={fitting.name} {position(mold, fitting.cells[0])} cloth={cloth}"
 }

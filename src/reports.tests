@@ -209,7 +209,7 @@ fn plain_islands(mold: Mold) -> List<List<Int>> {
     }
 
     is_vented =
-      [0, 1].any(vent => mold.vent_is_open[vent] and region.has(mold.layout.vents[vent].cell))
+      [0, 1].any(vent => mold.vent_is_open[vent] and region.has(mold.layout.vents[vent].cells[0]))
     if region.min() == first and not is_vented { cut_off.push(region.sorted()) }
   }
 
@@ -246,8 +246,8 @@ fn expect_plain_fittings(mold: Mold, arrivals: Map<Int, Int>) {
   lines = items(mold, :valves) + items(mold, :sensors)
   expect lines.size == fittings.size
   for i, fitting in fittings {
-    cloth = if is_wet_cell(mold, fitting.cell) { "wet" } else { "dry" }
-    expect lines[i].starts_with("name={fitting.name} {at(fitting.cell)} cloth={cloth} ")
+    cloth = if fitting.cells.all(cell => is_wet_cell(mold, cell)) { "wet" } else { "dry" }
+    expect lines[i].starts_with("name={fitting.name} {at(fitting.cells[0])} cloth={cloth} ")
   }
 
   expect lines[..5].map(line => field(line, "valve") == "open")
@@ -255,7 +255,7 @@ fn expect_plain_fittings(mold: Mold, arrivals: Map<Int, Int>) {
   expect lines[..5].map(line => number(line, "hose")) == resin.inlet_hoses + resin.vent_hoses
   expect lines[3..5].map(line => number(line, "trap")) == resin.traps
   expect lines[5..].map(line => field(line, "arrived").to_int())
-    == mold.layout.sensors.map(sensor => arrivals.get(sensor.cell))
+    == mold.layout.sensors.map(sensor => arrivals.get(sensor.cells[0]))
   expect items(mold, :leaks) == mold.air.leaks.map(
     (
       cell,
@@ -277,7 +277,8 @@ test "every listing agrees with the plain model, as resin spreads through whatev
       for _ in 0..rng.below(60) {
         mold.tick()
         for sensor in mold.layout.sensors {
-          if is_wet_cell(mold, sensor.cell) { _ = arrivals.get_or_insert(sensor.cell, mold.time) }
+          cell = sensor.cells[0]
+          if is_wet_cell(mold, cell) { _ = arrivals.get_or_insert(cell, mold.time) }
         }
       }
 

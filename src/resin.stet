@@ -3,10 +3,11 @@
 import ./layout { Layout }
 
 const pores_per_millimeter = 100_000  // A cell is half a meter square, and cloth is 40% air.
-pub const hose_capacity = 500_000
+pub const hose_capacity = 500_000     // for each cell under the hose
 
 pub type Resin {
-  pub readonly pores: List<Size>,  // How much it takes to wet each cell.
+  pub readonly pores: List<Size>,             // How much it takes to wet each cell.
+  pub readonly inlet_capacities: List<Size>,  // How much it takes to fill each hose.
   pub readonly drawn: Int = 0,
   pub readonly cloth: List<Int>,
   pub readonly inlet_hoses: List<Int>,
@@ -19,7 +20,8 @@ pub type Resin {
   // No place balances the books by holding less than nothing, or more than fits.
   claim every amount in @cloth { amount >= 0 }
   claim every amount in @traps { amount >= 0 }
-  claim every amount in @inlet_hoses { 0 <= amount <= hose_capacity }
+  claim @inlet_hoses.size == @inlet_capacities.size
+  claim every inlet, amount in @inlet_hoses { 0 <= amount <= @inlet_capacities[inlet] }
   claim every amount in @vent_hoses { 0 <= amount <= hose_capacity }
 
   // Wet cloth stays wet.
@@ -46,6 +48,7 @@ pub fn Resin.new(layout: Layout) -> Resin {
 
   Resin {
     pores: layout.grid.thickness.map(thickness => thickness * pores_per_millimeter),
+    inlet_capacities: layout.inlets.map(inlet => inlet.cells.size * hose_capacity),
     cloth: List.filled(layout.grid.size(), 0),
     inlet_hoses: List.filled(layout.inlets.size, 0),
     vent_hoses: List.filled(layout.vents.size, 0),
@@ -58,6 +61,8 @@ pub fn Resin.is_wet(self, cell: Int) -> Bool { 0 < @pores[cell] <= @cloth[cell] 
 
 pub fn Resin.is_dry(self, cell: Int) -> Bool { @cloth[cell] < @pores[cell] }
 
+pub fn Resin.are_all_wet(self, cells: [Size]) -> Bool { cells.all(cell => @is_wet(cell)) }
+
 // What a cell holds beyond its pores, by lifting the bag. Only this can flow on, so wet cloth never
 // dries out.
 pub fn Resin.surplus(self, cell: Int) -> Int { max(@cloth[cell] - @pores[cell], 0) }
@@ -66,8 +71,9 @@ pub fn Resin.surplus(self, cell: Int) -> Int { max(@cloth[cell] - @pores[cell], 
 pub fn Resin.draw(edit self, inlet: Int, cell: Int, amount: Size) {
   claim @drawn == old @drawn + amount
   claim every other, held in @cloth { other == cell or held == (old @cloth)[other] }
+  claim if @inlet_hoses[inlet] < @inlet_capacities[inlet] { @cloth == old @cloth }
 
-  kept = min(amount, hose_capacity - @inlet_hoses[inlet])
+  kept = min(amount, @inlet_capacities[inlet] - @inlet_hoses[inlet])
   @drawn += amount
   @inlet_hoses[inlet] += kept
   @cloth[cell] += amount - kept
