@@ -82,7 +82,11 @@ pub fn spread(edit resin: Resin, air: Air, layout: Layout, fluidity: Fluidity) {
   }
 }
 
-// An open vent draws off resin once its cell is wet.
-pub fn drain(edit resin: Resin, vent: Int, cell: Int, fluidity: Fluidity) {
-  resin.bleed(cell, vent, resin.surplus(cell) * fluidity / (vent_share * fresh))
+// An open vent draws off resin once all of its cells are wet. Until then its membrane passes only
+// air.
+pub fn drain(edit resin: Resin, vent: Int, cells: [Size], fluidity: Fluidity) {
+  if not resin.are_all_wet(cells) { return }
+  for cell in cells {
+    resin.bleed(cell, vent, resin.surplus(cell) * fluidity / (vent_share * fresh))
+  }
 }

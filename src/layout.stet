@@ -35,7 +35,7 @@ pub fn parse(lines: [Text]) -> Layout {
     match words {
       [] | ["row", ..] => {}
       ["inlet", name, ..] => inlets.push(parse_fitting(grid, name, words[2..]))
-      ["vent", name, _, _] => vents.push(parse_fitting(grid, name, words[2..]))
+      ["vent", name, ..] => vents.push(parse_fitting(grid, name, words[2..]))
       ["sensor", name, _, _] => sensors.push(parse_fitting(grid, name, words[2..]))
       ["gel", seconds] => {
         if gel_time is not none { fail Refusal.duplicate }

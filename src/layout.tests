@@ -33,6 +33,8 @@ test "a bad layout is refused with its reason" {
     ("sensor s 0 0 0 0", :bad_line),
     ("inlet c", :bad_line),
     ("inlet c 0 0 2", :bad_line),
+    ("vent c 0 0 2", :bad_line),
+    ("vent c 0 0 2 0", :no_cloth),
     ("inlet c 9 0 1 x", :bad_number),
     ("pump p 0 0", :bad_line),
   ] {

@@ -128,7 +128,7 @@ pub fn Mold.open_vent_cells(self) -> List<Size> {
 
   var cells = List<Size>()
   for index, vent in @layout.vents {
-    if @vent_is_open[index] { cells.push(vent.cells[0]) }
+    if @vent_is_open[index] { cells.extend(vent.cells) }
   }
 
   cells
@@ -136,7 +136,7 @@ pub fn Mold.open_vent_cells(self) -> List<Size> {
 
 spec fn has_open_vent(mold: Mold, cell: Int) -> Bool {
   any index, vent in mold.layout.vents {
-    vent.cells[0] == cell and mold.vent_is_open.get(index) == true
+    vent.cells.any(each => each == cell) and mold.vent_is_open.get(index) == true
   }
 }
 
@@ -445,7 +445,7 @@ fn Mold.move_resin(edit self) {
   for index, vent in @layout.vents {
     invariant only_soaks(old @resin, @resin)
 
-    if @vent_is_open[index] { flow.drain(edit @resin, index, vent.cells[0], fluidity) }
+    if @vent_is_open[index] { flow.drain(edit @resin, index, vent.cells, fluidity) }
   }
 
   @air.make_way(@layout.grid, @resin)

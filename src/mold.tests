@@ -285,6 +285,31 @@ test "a feed line, open or closed, carries no resin from one of its cells to ano
   }
 }
 
+test "a vacuum line pumps each piece of cloth under it, and passes no air between them" {
+  var mold = Mold(layout_of("row 2 0;row 0 2;inlet in 0 0;vent line 0 0 1 1"))
+  mold.set_leak(1, 1, 60)
+  mold.run_leak_test()
+  expect mold.leak_test == :passed(600) and mold.islands().is_empty()
+  expect mold.air.pressure_at(0) == 10_000 and mold.air.pressure_at(3) == 10_600
+
+  mold.set_valve("line", false)
+  mold.run(60)
+  expect mold.islands().size == 2
+  expect mold.air.pressure_at(0) == 10_000 and mold.air.pressure_at(3) == 10_660
+}
+
+test "a vacuum line takes no resin until its last cell is wet, and then fills its hose first" {
+  var mold = infusing(Mold(layout_of("row 2 2 2 30;inlet in 0 0;vent line 0 0 3 0")), "in")
+  while mold.resin.is_dry(3) {
+    expect mold.resin.vent_hoses == [0] and mold.resin.traps == [0] and not mold.has_set()
+    mold.tick()
+  }
+
+  expect mold.resin.vent_hoses[0] > 0
+  while mold.resin.traps == [0] and not mold.has_set() { mold.tick() }
+  expect mold.resin.vent_hoses == [2_000_000] and mold.resin.traps[0] > 0
+}
+
 // ## The limits
 
 fn Mold.puncture_everywhere(edit self, leak_rate: LeakRate) {

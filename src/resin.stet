@@ -8,6 +8,7 @@ pub const hose_capacity = 500_000     // for each cell under the hose
 pub type Resin {
   pub readonly pores: List<Size>,             // How much it takes to wet each cell.
   pub readonly inlet_capacities: List<Size>,  // How much it takes to fill each hose.
+  pub readonly vent_capacities: List<Size>,
   pub readonly drawn: Int = 0,
   pub readonly cloth: List<Int>,
   pub readonly inlet_hoses: List<Int>,
@@ -20,9 +21,9 @@ pub type Resin {
   // No place balances the books by holding less than nothing, or more than fits.
   claim every amount in @cloth { amount >= 0 }
   claim every amount in @traps { amount >= 0 }
-  claim @inlet_hoses.size == @inlet_capacities.size
+  claim @inlet_hoses.size == @inlet_capacities.size and @vent_hoses.size == @vent_capacities.size
   claim every inlet, amount in @inlet_hoses { 0 <= amount <= @inlet_capacities[inlet] }
-  claim every amount in @vent_hoses { 0 <= amount <= hose_capacity }
+  claim every vent, amount in @vent_hoses { 0 <= amount <= @vent_capacities[vent] }
 
   // Wet cloth stays wet.
   claim @cloth.size == @pores.size
@@ -49,6 +50,7 @@ pub fn Resin.new(layout: Layout) -> Resin {
   Resin {
     pores: layout.grid.thickness.map(thickness => thickness * pores_per_millimeter),
     inlet_capacities: layout.inlets.map(inlet => inlet.cells.size * hose_capacity),
+    vent_capacities: layout.vents.map(vent => vent.cells.size * hose_capacity),
     cloth: List.filled(layout.grid.size(), 0),
     inlet_hoses: List.filled(layout.inlets.size, 0),
     vent_hoses: List.filled(layout.vents.size, 0),
@@ -95,7 +97,7 @@ pub fn Resin.bleed(edit self, cell: Int, vent: Int, wanted: Size) {
   claim every other, held in @cloth { other == cell or held == (old @cloth)[other] }
 
   amount = min(wanted, @surplus(cell))
-  kept = min(amount, hose_capacity - @vent_hoses[vent])
+  kept = min(amount, @vent_capacities[vent] - @vent_hoses[vent])
   @cloth[cell] -= amount
   @vent_hoses[vent] += kept
   @traps[vent] += amount - kept
