@@ -5,6 +5,7 @@ import ./refusal { Refusal }
 import ./words { Name, parse_name, parse_number }
 
 const max_fittings = 64  // of each kind
+const max_valve_cells = 4_096
 
 // The seconds from when the resin is mixed until it has set.
 pub type GelTime = Int where 1 <= it <= 86_400
@@ -47,11 +48,15 @@ pub fn parse(lines: [Text]) -> Layout {
 
   if inlets.is_empty() or vents.is_empty() { fail Refusal.incomplete }
   if max(inlets.size, max(vents.size, sensors.size)) > max_fittings { fail Refusal.too_big }
+  if count_cells(inlets) + count_cells(vents) > max_valve_cells { fail Refusal.too_big }
 
   names = (inlets + vents + sensors).map(fitting => fitting.name)
   if Set.of(names).size < names.size { fail Refusal.duplicate }
   Layout { grid, inlets, vents, sensors, gel_time: gel_time else default_gel_time }
 }
+
+// A cell that several fittings share counts once for each.
+fn count_cells(fittings: [Fitting]) -> Int { fittings.sum(fitting => fitting.cells.size) }
 
 fn parse_grid(lines: [Text]) -> Grid {
   var rows = List<List<Thickness>>()

@@ -114,3 +114,18 @@ test "a layout may be as large as the limits, and no larger" {
   expect refusal_of("{fitted_sheet(1, 1)};sensor {"s".repeat(32)} 0 0") is none
   expect refusal_of("{fitted_sheet(1, 1)};sensor {"s".repeat(33)} 0 0") == :bad_name
 }
+
+test "inlets and vents may cover 4,096 cells, not counting sensors or a cell that's passed again" {
+  inlets = List.filled_by(15, i => "inlet in-{i} 0 0 255 0;").join("")
+  full = "{sheet(256, 1, 2)}{inlets}vent out 0 0 255 0 0 0;sensor s 0 0"
+  expect refusal_of(full) is none
+  expect refusal_of("{full};{each("inlet", "vent")} extra 0 0") == :too_big
+  expect refusal_of("{full};vent extra 0 0;sensor off 0 1") == :no_cloth
+}
+
+test "a line counts once toward the 64 of its kind" {
+  kind = each("inlet", "vent")
+  full = fitted_sheet(9, 1) + List.filled_by(63, i => ";{kind} s{i} 0 0 8 0").join("")
+  expect refusal_of(full) is none
+  expect refusal_of(full + ";{kind} extra 0 0 8 0") == :too_big
+}
