@@ -89,6 +89,7 @@ Automatic control runs the leak test, opens the first inlet, and opens each othe
 | `islands MOLD` | A listing of the dry regions cut off from every open vent: `x` and `y` of one cell, `cells`, `pressure`, and the bounds `left`, `top`, `right`, `bottom` |
 | `leaks MOLD` | A listing: `x`, `y`, `rate`, `state` (leaking, or plugged by resin) |
 | `valves MOLD` | A listing: `name`, `x`, `y`, `cloth` (wet or dry), `kind`, `valve` (open or closed), and the resin in its `hose` and a vent's `trap` |
+| `route MOLD VALVE` | A listing of an inlet's or a vent's cells, in order: `x`, `y`, `cloth` |
 | `sensors MOLD` | A listing: `name`, `x`, `y`, `cloth`, `pressure`, and the time that resin `arrived` |
 | `map MOLD` | A listing of rows: `#` is wet, `.` dry, `!` cut off, and `_` outside the blade |
 

@@ -26,6 +26,12 @@ pub type Layout {
   pub readonly gel_time: GelTime,
 }
 
+// Returns the inlet or the vent of this name.
+pub fn Layout.valve(self, name: Str) -> read Fitting fails Refusal {
+  if @inlets.first_where(inlet => inlet.name == name) is some(inlet) { return inlet }
+  @vents.first_where(vent => vent.name == name) else fail Refusal.no_valve
+}
+
 // Reads the lines between `create` and `end`, which may come in any order.
 pub fn parse(lines: [Text]) -> Layout {
   grid = parse_grid(lines)

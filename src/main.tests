@@ -5,7 +5,7 @@ import server/scenarios { checkpoint, close, send_sigterm, wait, write_bytes }
 import ./mold { Mold }
 import ./refusal { Refusal }
 import ./reports { Report }
-import ./samples { layout_of }
+import ./samples { layout_of, sheet }
 
 with scenarios
 
@@ -153,6 +153,10 @@ test "a refused command is told why, and changes nothing" {
       ("patch blade 0 1", "no_cloth"),
       ("open blade root", "untested"),
       ("close blade probe", "no_valve"),
+      ("route blade", "arguments"),
+      ("route other root", "no_mold"),
+      ("route blade a!", "bad_name"),
+      ("route blade probe", "no_valve"),
     ] {
       expect outcome("a", request) == reason
     }
@@ -262,6 +266,58 @@ test "a new mold doesn't take on the pace of one that was removed" {
   })
 }
 
+// ## Lines
+
+// The layout's lines are separated by semicolons.
+fn create_request(mold: Str, layout: Str) -> Text {
+  "create {mold}\n{layout.replace(";", "\n")}\nend"
+}
+
+fn send_all(requests: [Text]) {
+  for request in requests { expect outcome("a", request) == "ok" }
+}
+
+fn dry_route(points: [(Int, Int)]) -> Text {
+  reports.listing(points.map(((x, y)) => "x={x} y={y} cloth=dry"))
+}
+
+test "a route lists a line's cells in the order of its path" {
+  with_server(() => {
+    lines = "inlet feed 0 0 4 2;vent back 4 2 0 0;vent ring 0 0 4 0 4 2 0 2 0 0"
+    expect send("a", create_request("paths", sheet(5, 3, 2) + lines)) == "ok width=5 height=3"
+    expect send("a", "route paths feed") == dry_route([(0, 0), (1, 0), (2, 1), (3, 1), (4, 2)])
+    expect send("a", "route paths back") == dry_route([(4, 2), (3, 1), (2, 1), (1, 0), (0, 0)])
+    expect send("a", "route paths ring") == dry_route([
+      (0, 0),
+      (1, 0),
+      (2, 0),
+      (3, 0),
+      (4, 0),
+      (4, 1),
+      (4, 2),
+      (3, 2),
+      (2, 2),
+      (1, 2),
+      (0, 2),
+      (0, 1),
+    ])
+    expect outcome("a", "route paths nope") == "no_valve"
+  })
+}
+
+test "a route shows which cells are wet, under automatic control and once the resin has set" {
+  with_server(() => {
+    layout = "row 2 0;row 0 2;inlet a 0 0;vent edge 1 1 0 0;gel 100"
+    send_all([create_request("corner", layout), "auto corner"])
+    for (seconds, phase) in [(450, "infusing"), (100, "set")] {
+      send_all(["step corner {seconds}"])
+      expect status_field("corner", "phase") == phase
+      expect send("a", "route corner edge") == "ok 2\nx=1 y=1 cloth=dry\nx=0 y=0 cloth=wet"
+      expect send("a", "route corner a") == "ok 1\nx=0 y=0 cloth=wet"
+    }
+  })
+}
+
 // ## The server against molds that the test holds
 
 const patchwork =
@@ -291,7 +347,7 @@ type Command =
 
 fn request_for(name: Str, command: Command) -> Text {
   match command {
-    :create => "create {name}\n{patchwork.replace(";", "\n")}\nend"
+    :create => create_request(name, patchwork)
     :remove => "remove {name}"
     :start_test => "test {name}"
     :leak(x, y, is_large) => "leak {name} {x} {y} {if is_large { 9_000 } else { 30 }}"

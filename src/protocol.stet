@@ -16,6 +16,7 @@ pub type Request =
   | step(mold: Name, seconds: StepSeconds)
   | set_pace(mold: Name, pace: Pace)
   | report(mold: Name, report: Report)
+  | route(mold: Name, valve: Name)
 
 pub type Operation =
   | start_leak_test
@@ -46,6 +47,7 @@ pub fn parse(line: Str) -> Request {
       :step(parse_name(mold), StepSeconds.of(parse_number(seconds)) else fail Refusal.bad_number)
     ["pace", mold, pace] =>
       :set_pace(parse_name(mold), Pace.of(parse_number(pace)) else fail Refusal.bad_number)
+    ["route", mold, valve] => :route(parse_name(mold), parse_name(valve))
     [word, mold] if Report.from_name(word) is some(report) => :report(parse_name(mold), report)
     [word, ..] if is_command(word) => fail Refusal.arguments
     else => fail Refusal.unknown
@@ -54,6 +56,6 @@ pub fn parse(line: Str) -> Request {
 
 fn is_command(word: Str) -> Bool {
   word is "create" | "remove" | "list" | "test" | "leak" | "patch" | "open" | "close" | "auto"
-      | "manual" | "step" | "pace"
+      | "manual" | "step" | "pace" | "route"
     or Report.from_name(word) is not none
 }

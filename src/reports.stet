@@ -19,6 +19,11 @@ pub fn write(mold: Mold, report: Report, pace: Int = 0) -> Text {
   }
 }
 
+pub fn route(mold: Mold, name: Str) -> Text {
+  valve = mold.layout.valve(name)
+  listing(valve.cells.map(cell => "{position(mold, cell)} {cloth_field(mold.resin.is_wet(cell))}"))
+}
+
 pub fn listing(lines: [Text]) -> Text {
   var reply = "ok {lines.size}"
   for line in lines { reply.add("\n{line}") }
@@ -132,6 +137,10 @@ fn sensors(mold: Mold) -> List<Text> {
 }
 
 fn fitting_fields(mold: Mold, fitting: Fitting) -> Text {
-  cloth = if mold.resin.are_all_wet(fitting.cells) { "wet" } else { "dry" }
-  "name={fitting.name} {position(mold, fitting.cells[0])} cloth={cloth}"
+  cloth = cloth_field(mold.resin.are_all_wet(fitting.cells))
+  "name={fitting.name} {position(mold, fitting.cells[0])} {cloth}"
+}
+
+fn cloth_field(is_wet: Bool) -> Str {
+  if is_wet { "cloth=wet" } else { "cloth=dry" }
 }

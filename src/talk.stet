@@ -81,6 +81,8 @@ fn respond(request: Request, layout_lines: [Text]) -> Text {
       "ok"
     }
     :report(name, report) => read_report(name, report)
+    :route(name, valve) =>
+      shared_state.read(Shared, state => reports.route(state.mold(name), valve))
   }
 }
 
