@@ -318,6 +318,123 @@ test "a route shows which cells are wet, under automatic control and once the re
   })
 }
 
+test "a line that's malformed, leaves the cloth or is one cell too many makes no mold" {
+  with_server(() => {
+    for (fittings, start, ending) in [
+      ("inlet a 0 0 2 0", "err no_cloth ", " name=a x=1 y=0"),
+      ("inlet a 0 0 2 0 9 0", "err no_cloth ", " name=a x=9 y=0"),
+      ("inlet a 0 0 2", "err bad_line ", ""),
+      ("inlet a 0 0;sensor s 0 0 0 0", "err bad_line ", ""),
+    ] {
+      reply = send("a", create_request("gap", "row 2 0 2;vent v 2 0;{fittings}"))
+      expect reply.starts_with(start) and reply.ends_with(ending)
+    }
+
+    inlets = List.filled_by(15, i => "inlet in-{i} 0 0 255 0;").join("")
+    full = "{sheet(256, 1, 2)}{inlets}vent out 0 0 255 0"
+    expect outcome("a", create_request("over", "{full};vent extra 0 0")) == "too_big"
+    expect outcome("a", create_request("full", full)) == "ok"
+    expect send("a", "list") == "ok 1\nfull"
+  })
+}
+
+const two_lines =
+  "row 2 2 20;".repeat(4) + "inlet first 0 0 2 0;inlet second 0 1 2 1;vent edge 0 3 2 3"
+
+fn step_to(mold: Str, time: Int) {
+  now = status_field(mold, "time").to_int() else panic("not a number")
+  send_all(["step {mold} {time - now}"])
+}
+
+fn item(request: Str, index: Int) -> Text { send("a", request).lines()[index + 1] }
+
+test "automatic control feeds one line, and opens the next a second after it's all wet" {
+  with_server(() => {
+    send_all([create_request("seq", two_lines), "auto seq", "step seq 421"])
+    expect send("a", "resin seq").starts_with("ok drawn=600000 cloth=0 hoses=600000 traps=0 ")
+
+    step_to("seq", 427)
+    expect item("map seq", 0) == ".##"
+    expect item("valves seq", 0)
+      == "name=first x=0 y=0 cloth=dry kind=inlet valve=open hose=1500000"
+    step_to("seq", 428)
+    expect item("valves seq", 0).contains(" valve=open ")
+
+    for (time, row, state) in [
+      (460, "##.", "cloth=dry kind=inlet valve=closed hose=0"),
+      (466, "###", "cloth=wet kind=inlet valve=closed hose=0"),
+      (467, "###", "cloth=wet kind=inlet valve=open hose=517783"),
+    ] {
+      step_to("seq", time)
+      expect item("map seq", 1) == row
+      expect item("valves seq", 1) == "name=second x=0 y=1 {state}"
+    }
+
+    step_to("seq", 900)
+    expect status_field("seq", "wet") == "12"
+    expect send("a", "valves seq").count("valve=closed") == 3
+    expect send("a", "resin seq")
+      .starts_with("ok drawn=14214878 cloth=11192926 hoses=3021952 traps=0 ")
+  })
+}
+
+test "on taking over, automatic control reopens the first line and closes one opened too soon" {
+  with_server(() => {
+    send_all([create_request("taken", two_lines), "test taken", "step taken 420"])
+    send_all(["open taken first", "step taken 7", "close taken first", "open taken second"])
+    send_all(["auto taken", "step taken 1"])
+    expect item("valves taken", 0).contains(" valve=open ")
+    expect item("valves taken", 1).ends_with(" valve=closed hose=0")
+  })
+}
+
+test "a vacuum line vents both sides of wet cloth, and drains only once it's all wet" {
+  with_server(() => {
+    send_all([create_request("strip", "row 2 2 2 2 2;inlet mid 2 0;vent edge 0 0 4 0")])
+    send_all(["test strip", "step strip 420", "open strip mid", "step strip 20"])
+    expect item("map strip", 0) == "..#.." and status_field("strip", "islands") == "0"
+    expect item("valves strip", 1)
+      == "name=edge x=0 y=0 cloth=dry kind=vent valve=open hose=0 trap=0"
+
+    send_all(["close strip edge"])
+    expect item("map strip", 0) == "!!#!!" and status_field("strip", "islands") == "2"
+
+    send_all(["open strip edge", "step strip 580"])
+    expect item("valves strip", 1)
+      == "name=edge x=0 y=0 cloth=wet kind=vent valve=open hose=2500000 trap=9190076"
+  })
+}
+
+test "lines that cross a corner carry no resin over it" {
+  with_server(() => {
+    layout = "row 2 0;row 0 2;inlet a 0 0;inlet b 0 0 1 1;vent edge 0 0 1 1"
+    send_all([create_request("corner", layout), "auto corner", "step corner 3600"])
+    expect status_field("corner", "test") == "passed"
+    expect send("a", "status corner").ends_with(" wet=1 dry=1 islands=0")
+    expect item("valves corner", 1).contains(" valve=closed ")
+    expect item("valves corner", 2).contains(" valve=open ")
+    expect send("a", "resin corner")
+      .starts_with("ok drawn=750000 cloth=250000 hoses=500000 traps=0 ")
+  })
+}
+
+const blade_example: [u8] = embed "../examples/blade.txt"
+const lined_example: [u8] = embed "../examples/lined.txt"
+
+test "lines wet the example blade by 770 seconds, where its points take 5,003" {
+  with_server(() => {
+    for (example, mold, time) in [(blade_example, "blade", 5_003), (lined_example, "lined", 770)] {
+      send_all([example.utf8_lossy().trim_end(), "auto {mold}", "step {mold} {time - 1}"])
+      expect status_field(mold, "dry") != "0"
+      step_to(mold, time)
+      expect status_field(mold, "dry") == "0"
+    }
+
+    expect send("a", "resin lined")
+      .starts_with("ok drawn=119783641 cloth=105690808 hoses=14092833 traps=0 ")
+  })
+}
+
 // ## The server against molds that the test holds
 
 const patchwork =
