@@ -32,6 +32,8 @@ pub fn Layout.valve(self, name: Str) -> read Fitting fails Refusal {
   @vents.first_where(vent => vent.name == name) else fail Refusal.no_valve
 }
 
+pub fn Layout.valve_cell_count(self) -> Int { count_cells(@inlets) + count_cells(@vents) }
+
 // Reads the lines between `create` and `end`, which may come in any order.
 pub fn parse(lines: [Text]) -> Layout {
   grid = parse_grid(lines)

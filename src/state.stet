@@ -85,7 +85,13 @@ fn run_batch(edit mold: Mold, seconds: Int) -> Int {
     0 < result <= seconds and mold.time == old mold.time + result
   }
 
-  active_cells = if mold.has_set() { 0 } else { mold.layout.grid.size() }
+  // Lines may share cells, so a small mold's can be far more work than its cloth.
+  active_cells = if mold.has_set() {
+    0
+  } else {
+    mold.layout.grid.size() + mold.layout.valve_cell_count()
+  }
+
   count = min(seconds, batch_work.ceil_div(active_cells + work_per_second))
   for _ in 0..count { mold.tick() }
   count

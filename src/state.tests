@@ -1,4 +1,4 @@
-import ./samples { layout_of }
+import ./samples { layout_of, sheet }
 
 fn small_mold() -> Mold { Mold(layout_of("row 4 4;inlet in 0 0;vent out 1 0")) }
 
@@ -12,6 +12,13 @@ test "a long step doesn't carry on in a new mold of the same name" {
   state.remove("blade")
   state.create("blade", small_mold())
   expect state.step_batch("blade", id, 1) fails :no_mold
+}
+
+test "a small mold with the most lines gets a batch no longer than one with as much cloth" {
+  lines = List.filled_by(64, i => "inlet in-{i} 0 0 31 0;vent out-{i} 0 0 31 0;").join("")
+  var lined = Mold(layout_of(sheet(32, 1) + lines))
+  var large = Mold(layout_of("{sheet(64, 64)}inlet in 0 0;vent out 1 0"))
+  expect run_batch(edit lined, 86_400) <= run_batch(edit large, 86_400)
 }
 
 test "a full server has room again once a mold is removed" {
