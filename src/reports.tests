@@ -1,4 +1,5 @@
 import random
+import ./path { Point }
 import ./samples { layout_of }
 
 fn notched_plank() -> Mold {
@@ -89,14 +90,19 @@ test "an island's bounds take in cells to the left of its first" {
 const width = 6
 const height = 4
 
-// Uneven cloth with a few holes, and fittings anywhere, even on the same cell.
-fn random_mold(edit rng: random.Rng, sensors: [Str] = ["sensor s"]) -> Mold {
+// Uneven cloth with a few holes, and fittings anywhere, even on the same cells.
+fn random_mold(edit rng: random.Rng, has_lines: Bool, sensors: [Str] = ["sensor s"]) -> Mold {
   var cloth = List.filled_by(width * height, _ => [0, 1, 1, 2, 4, 4, 9, 99][rng.below(8)])
   var text = "gel {[1, 200, 5_000, 5_000][rng.below(4)]}"
   for fitting in ["inlet v0", "inlet v1", "inlet v2", "vent v3", "vent v4"] + sensors {
-    (x, y) = (rng.below(width), rng.below(height))
-    cloth[y * width + x] = max(cloth[y * width + x], 1)
-    text.add(";{fitting} {x} {y}")
+    count = if has_lines and not sensors.has(fitting) { 1 + rng.below(3) } else { 1 }
+    points = List.filled_by(count, _ => Point { x: rng.below(width), y: rng.below(height) })
+    path.walk(points, point => {
+      cell = point.y * width + point.x
+      cloth[cell] = max(cloth[cell], 1)
+    })
+
+    text.add(";{fitting} {points.map(point => "{point.x} {point.y}").join(" ")}")
   }
 
   for row in cloth.chunks(width) { text.add(";row {row.map(each => "{each}").join(" ")}") }
@@ -125,12 +131,19 @@ fn items(mold: Mold, report: Report) -> List<Text> {
   write(mold, report).lines()[1..].map(line => "{line}")
 }
 
+// The route of a valve, given its line in `valves`.
+fn route_of(mold: Mold, valve: Str) -> List<Text> {
+  route(mold, field(valve, "name")).lines()[1..].map(line => "{line}")
+}
+
 // Works the islands out from the picture alone, by spreading the vacuum from each open vent.
 fn expect_islands_match_map(mold: Mold) {
   rows = items(mold, :map)
   var vented = Set.of(
     items(mold, :valves)
       .filter(line => line.contains("cloth=dry kind=vent valve=open"))
+      .flat_map(line => route_of(mold, line))
+      .filter(line => line.ends_with("cloth=dry"))
       .map(line => (number(line, "x"), number(line, "y")))
   )
   for _ in 0..width * height {
@@ -149,15 +162,38 @@ fn expect_islands_match_map(mold: Mold) {
   expect number(write(mold, :status), "wet") == rows.join("").count("#")
 }
 
+// Returns how many of the valves are partly wet.
+fn expect_lines_keep_rules(mold: Mold, has_run_control: Bool) -> Int {
+  var partly_wet_count = 0
+  for index, valve in items(mold, :valves) {
+    cells = route_of(mold, valve)
+    dry_count = cells.count(cell => cell.ends_with("cloth=dry"))
+    expect number(valve, "hose") <= 500_000 * cells.size
+    if dry_count == 0 { continue }
+
+    if dry_count < cells.size { partly_wet_count += 1 }
+    if field(valve, "kind") == "vent" {
+      expect valve.ends_with(" hose=0 trap=0")
+    } else if index > 0 and has_run_control {
+      expect field(valve, "valve") == "closed"
+    }
+  }
+
+  partly_wet_count
+}
+
 test "whatever is done to whatever mold, the replies keep the rules" {
   set_time_limit(120s)
-  var infused_count = 0, island_count = 0
+  has_lines = each(false, true)
+  var infused_count = 0, island_count = 0, partly_wet_count = 0
   for seed in 0..60 {
-    var rng = random.new(seed), mold = random_mold(edit rng)
+    var rng = random.new(seed), mold = random_mold(edit rng, has_lines)
     for _ in 0..40 {
       before = copy mold
       operate_at_random(edit mold, edit rng) catch _ { expect mold == before }
-      for _ in 0..rng.below(150) { mold.tick() }
+      seconds = rng.below(150)
+      has_run_control = seconds > 0 and mold.mode is :auto and not mold.has_set()
+      for _ in 0..seconds { mold.tick() }
 
       used = write(mold, :resin)
       expect number(used, "drawn")
@@ -168,6 +204,7 @@ test "whatever is done to whatever mold, the replies keep the rules" {
 
       expect 10_000 <= number(items(mold, :sensors)[0], "pressure") <= 100_000
       expect_islands_match_map(mold)
+      partly_wet_count += expect_lines_keep_rules(mold, has_run_control)
     }
 
     if mold.resin.drawn > 0 { infused_count += 1 }
@@ -176,6 +213,7 @@ test "whatever is done to whatever mold, the replies keep the rules" {
 
   // The runs have to get far enough to mean something.
   expect infused_count >= 15 and island_count >= 5
+  if has_lines { expect partly_wet_count >= 100 }
 }
 
 // ## A plain model of the listings
@@ -208,8 +246,10 @@ fn plain_islands(mold: Mold) -> List<List<Int>> {
       region.push(dry[i])
     }
 
-    is_vented =
-      [0, 1].any(vent => mold.vent_is_open[vent] and region.has(mold.layout.vents[vent].cells[0]))
+    is_vented = [0, 1].any(vent => {
+      mold.vent_is_open[vent] and mold.layout.vents[vent].cells.any(cell => region.has(cell))
+    })
+
     if region.min() == first and not is_vented { cut_off.push(region.sorted()) }
   }
 
@@ -250,6 +290,12 @@ fn expect_plain_fittings(mold: Mold, arrivals: Map<Int, Int>) {
     expect lines[i].starts_with("name={fitting.name} {at(fitting.cells[0])} cloth={cloth} ")
   }
 
+  for i, valve in fittings[..5] {
+    expect route_of(mold, lines[i]) == valve.cells.map(cell => {
+      "{at(cell)} cloth={if is_wet_cell(mold, cell) { "wet" } else { "dry" }}"
+    })
+  }
+
   expect lines[..5].map(line => field(line, "valve") == "open")
     == mold.inlet_is_open + mold.vent_is_open
   expect lines[..5].map(line => number(line, "hose")) == resin.inlet_hoses + resin.vent_hoses
@@ -266,10 +312,11 @@ fn expect_plain_fittings(mold: Mold, arrivals: Map<Int, Int>) {
 
 test "every listing agrees with the plain model, as resin spreads through whatever mold" {
   set_time_limit(120s)
+  has_lines = each(false, true)
   var several_islands_count = 0, arrival_count = 0
   for seed in 0..40 {
     var rng = random.new(seed), arrivals = Map<Int, Int>()
-    var mold = random_mold(edit rng, ["sensor s", "sensor t", "sensor u"])
+    var mold = random_mold(edit rng, has_lines, ["sensor s", "sensor t", "sensor u"])
     mold.start_leak_test()
     for _ in 0..420 { mold.tick() }
     for _ in 0..30 {
