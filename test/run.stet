@@ -83,6 +83,24 @@ fn infuse_largest(edit client: Connection) {
   check(ask_for_list(edit client, "sensors big").size == 64, "the sensors")
 }
 
+// One feed line winds through all but one of the 4,096 cells that a mold's valves may cover.
+fn infuse_longest_line(edit client: Connection) {
+  rows = "row{" 99".repeat(256)}\n".repeat(64)
+  turns = List.filled_by(16, y => if y % 2 == 0 { "0 {y} 255 {y}" } else { "255 {y} 0 {y}" })
+  points = turns.join(" ").trim_suffix(" 0 15") + " 1 15"
+  _ = ask(edit client, "create wound\n{rows}inlet feed {points}\nvent out 0 63\nend")
+  for line in ["auto wound", "step wound 500"] { _ = ask(edit client, line) }
+
+  route = ask_for_list(edit client, "route wound feed")
+  check(route.size == 4_095 and route.all(line => line.ends_with("cloth=wet")), "the route")
+  check(number(ask(edit client, "resin wound"), "hoses") == 4_095 * 500_000, "the hose")
+
+  // The longest layout can cover millions of cells.
+  zigzag = List.filled_by(18, i => " {i % 2 * 255} {3 * i}").join("")
+  client.send("create over\n{rows}inlet in 0 0\n{"vent v{zigzag}\n".repeat(700)}end\n")
+  check(read_line(edit client).starts_with("err too_big"), "too many cells are refused")
+}
+
 // Returns once a mold's clock has passed a time.
 fn watch(edit client: Connection, mold: Str, time: Int) {
   for _ in 0..600 {
@@ -105,6 +123,7 @@ fn main() {
   var client = listener.wrap_outgoing(first_socket.id(), 60s)
   infuse_example(edit client)
   infuse_largest(edit client)
+  infuse_longest_line(edit client)
 
   // Give the server more than it can keep up with. It still has to answer, and run a small mold.
   second_socket = net.connect("127.0.0.1", port)
