@@ -3,7 +3,7 @@
 import ./air { Air, atmosphere, full_vacuum }
 import ./grid { touches }
 import ./layout { Layout }
-import ./resin { Resin, only_soaks }
+import ./resin { Resin, only_soaks, wet_at }
 
 // How freely the resin flows, in thousandths of how it did when fresh.
 const fresh = 1_000
@@ -42,6 +42,12 @@ pub fn pressure(resin: Resin, air: Air, cell: Int) -> Int {
 
 // The pot is at the atmosphere's pressure, and an open inlet brings its cells up toward that.
 pub fn feed(edit resin: Resin, air: Air, inlet: Int, cells: [Size], fluidity: Fluidity) {
+  claim only_soaks(old resin, resin)
+  claim resin.vent_hoses == old resin.vent_hoses and resin.traps == old resin.traps
+  claim every other: Int {
+    other == inlet or resin.inlet_hoses.get(other) == (old resin).inlet_hoses.get(other)
+  }
+
   for cell in cells {
     drop = atmosphere - pressure(resin, air, cell)
     if drop <= 0 { continue }
@@ -85,6 +91,15 @@ pub fn spread(edit resin: Resin, air: Air, layout: Layout, fluidity: Fluidity) {
 // An open vent draws off resin once all of its cells are wet. Until then its membrane passes only
 // air.
 pub fn drain(edit resin: Resin, vent: Int, cells: [Size], fluidity: Fluidity) {
+  claim identical(resin, old resin) or every cell in cells { wet_at(old resin, cell) }
+  claim only_soaks(old resin, resin)
+  claim resin.drawn == old resin.drawn and resin.inlet_hoses == old resin.inlet_hoses
+  claim every other: Int {
+    other == vent
+      or (resin.vent_hoses.get(other) == (old resin).vent_hoses.get(other)
+        and resin.traps.get(other) == (old resin).traps.get(other))
+  }
+
   if not resin.are_all_wet(cells) { return }
   for cell in cells {
     resin.bleed(cell, vent, resin.surplus(cell) * fluidity / (vent_share * fresh))

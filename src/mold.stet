@@ -62,6 +62,13 @@ pub type Mold {
     (@resin.pores[cell] > 0) == (thickness > 0)
   }
 
+  // A hose holds half a liter for each of its cells.
+  claim @resin.inlet_capacities == @layout.inlets.map(inlet => 500_000 * inlet.cells.size)
+  claim @resin.vent_capacities == @layout.vents.map(vent => 500_000 * vent.cells.size)
+
+  // A vacuum line's hose and trap are empty unless all of the cloth under it is wet.
+  claim membranes_hold(@layout.vents, @resin)
+
   // The pockets of air are just the regions of dry cloth.
   claim are_dry_regions(@layout.grid, @resin, @air.regions())
 
@@ -83,6 +90,13 @@ pub type Mold {
   claim every pub method except [tick, set_valve] {
     @inlet_is_open == old @inlet_is_open and @vent_is_open == old @vent_is_open
   }
+
+spec fn membranes_hold(vents: [Fitting], resin: Resin) -> Bool {
+  every index, vent in vents {
+    (resin.vent_hoses.get(index) == 0 and resin.traps.get(index) == 0)
+      or every cell in vent.cells { wet_at(resin, cell) }
+  }
+}
 
 pub fn Mold.new(take layout: Layout) -> Mold {
   resin = Resin(layout)
@@ -305,6 +319,13 @@ pub fn Mold.tick(edit self) {
     was_reached(old self, 0) or every cell in 0..@resin.pores.size { not wet_at(old @resin, cell) }
   }
 
+  // Nor does it leave a later inlet open over dry cloth, even one that an operator opened.
+  claim if old (@mode is :auto and not @has_set()) {
+    every inlet in 1..@inlet_is_open.size {
+      if @inlet_is_open[inlet] { was_reached(old self, inlet) }
+    }
+  }
+
   // It never leaves an inlet closed that resin has reached, while there's still cloth to wet.
   claim if old (@mode is :auto
       and @leak_test is :passed(_)
@@ -444,6 +465,7 @@ fn Mold.move_resin(edit self) {
   flow.spread(edit @resin, @air, @layout, fluidity)
   for index, vent in @layout.vents {
     invariant only_soaks(old @resin, @resin)
+    invariant membranes_hold(@layout.vents, @resin)
 
     if @vent_is_open[index] { flow.drain(edit @resin, index, vent.cells, fluidity) }
   }
