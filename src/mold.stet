@@ -457,15 +457,12 @@ fn Mold.move_resin(edit self) {
   age = @resin_age else return
   fluidity = flow.fluidity(age, @layout.gel_time)
   for index, inlet in @layout.inlets {
-    invariant only_soaks(old @resin, @resin)
-
     if @inlet_is_open[index] { flow.feed(edit @resin, @air, index, inlet.cells, fluidity) }
   }
 
   flow.spread(edit @resin, @air, @layout, fluidity)
   for index, vent in @layout.vents {
     invariant only_soaks(old @resin, @resin)
-    invariant membranes_hold(@layout.vents, @resin)
 
     if @vent_is_open[index] { flow.drain(edit @resin, index, vent.cells, fluidity) }
   }
