@@ -29,16 +29,6 @@ The owner has settled these:
 - Molds are kept in memory, and anyone who can connect may operate any of them.
 - Replies to requests that are sent together may come together, so one can wait for a long `step` that was sent after it.
 
-Lines:
-- An inlet or a vent is one point or more, joined by straight legs. A leg takes the nearest cell at each step along its longer direction, and on a tie the one with the smaller coordinate. A cell that's passed again counts only the first time.
-- A mold's inlets and vents cover at most 4,096 cells, and a cell that two of them share counts twice.
-- A layout's `err no_cloth` names the first fitting that leaves the cloth, and its first listed point that's off it, or else the first such cell on its path.
-- A line has one valve, and one hose of half a liter for each of its cells. It serves them in order, and carries nothing from one to another.
-- A feed line gives the cloth nothing until its hose is full. In the second that it fills, the cells later in its path get resin first.
-- An open vacuum line pumps every dry region that has one of its cells, and drains its cells into one trap once all of them are wet.
-- Automatic control holds the first inlet open when any of its cells is wet, or no cloth is wet at all.
-- `valves` gives a line's first point, and calls it wet only when all of its cells are. `route` lists its cells, in every mode and phase.
-
 The rest:
 - A long `step` isn't one change. Other clients see it progress and may act partway, and steps that overlap add up.
 - A `step` that's cut short, by a shutdown (`err stopping`) or the mold's removal (`err no_mold`), is the exception to rule 6: the seconds that it had run aren't undone. One whose client disconnects runs to its end.
@@ -50,6 +40,8 @@ The rest:
 - A leak's rate is the same in a region of any size. A second `leak` in the same cell replaces its rate, and voids a test only if the rate is different.
 - The pump holds a leaking region short of a full vacuum by five minutes' worth of its leaks. After a puncture, the pressure rises to that at the leaks' own rate.
 - Once the resin has set, valves and leaks can't be changed, and only the clock moves.
+- In the second that a feed line's hose fills, only the cells from there on in its path get resin.
+- A vacuum line that crosses to a piece of cloth that stays dry never takes any resin, so automatic control leaves it open.
 - The pot never runs out, and a trap never fills.
 - A mold's inlets, vents and sensors all have different names, but may share a cell.
 - When memory is short, `create` gets `err full`. Changing a very large mold may then end the connection, and leaves the mold as it was.

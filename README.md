@@ -45,6 +45,31 @@ ___##!!#######!!!#____________
 ___##!!#####!_________________
 ```
 
+An inlet or a vent can also be a line. examples/lined.txt is the same cloth, with a feed line along its spar and a vacuum line along each edge:
+
+    inlet spar 0 3 24 3
+    vent lead 0 1 2 1 3 0 17 0 18 1 25 1 28 3 29 3
+    vent trail 0 5 2 5 3 6 12 6 13 5 20 5 21 4 27 4 28 3 29 3
+
+Resin then only has to cross the blade. Here it is three minutes after the leak test:
+
+    exec 3<>/dev/tcp/127.0.0.1/9000
+    cat examples/lined.txt >&3
+    printf '%s\n' 'auto lined' 'step lined 600' 'map lined' >&3
+    head -n 11 <&3 | tail -n 7
+
+```
+___....###########____________
+##########################____
+###########################.__
+###########################...
+###########################.__
+#####################_________
+___....######_________________
+```
+
+It's all wet at 770 seconds, where the three inlets take until 5,003.
+
 There's no sign-in, so listen only where you trust every caller. Molds are shared by all connections, and last until they're removed or the server stops.
 
 ## The protocol
@@ -56,14 +81,18 @@ Time is in simulated seconds, resin in microliters, and pressure in absolute pas
 ### Making a mold
 
     create MOLD
-    row 4 4 6 0       a row of thicknesses, 1 to 99 mm, or 0 outside the blade
-    inlet NAME X Y    at least one; automatic control begins with the first
-    vent NAME X Y     at least one
+    row 4 4 6 0           a row of thicknesses, 1 to 99 mm, or 0 outside the blade
+    inlet NAME X Y ...    at least one; automatic control begins with the first
+    vent NAME X Y ...     at least one
     sensor NAME X Y
-    gel SECONDS       how long the resin takes to set: 14,400 by default, 86,400 at most
+    gel SECONDS           how long the resin takes to set: 14,400 by default, 86,400 at most
     end
 
-There's one reply, after `end`. If a fitting is off the cloth, it's `err no_cloth`, ending with the `name`, `x` and `y` of the first. A mold has at most 16,384 cells, 256 on a side, and 64 each of inlets, vents and sensors. The server holds 256 molds. A new mold's inlets are closed, its vents are open, its pump is running and its clock is stopped.
+An inlet or a vent takes one point or more, joined by straight legs. A leg takes one cell at each step along its longer direction: the nearest to the true line, and on a tie the one with the smaller coordinate. A cell that's passed again counts only the first time, and lines may cross or share cells.
+
+There's one reply, after `end`. If a fitting leaves the cloth, it's `err no_cloth`, ending with the `name` of the first that does, and the `x` and `y` of its first listed point that's off the cloth, or else of the first such cell on its path.
+
+A mold has at most 16,384 cells, 256 on a side, and 64 each of inlets, vents and sensors. The cells of each inlet and vent may add up to 4,096. The server holds 256 molds. A new mold's inlets are closed, its vents are open, its pump is running and its clock is stopped.
 
 ### Operating it
 
@@ -77,7 +106,7 @@ There's one reply, after `end`. If a fitting is off the cloth, it's `err no_clot
 | `pace MOLD N` | Runs the clock by itself, at up to 3,600 simulated seconds each real second. 0 stops it. |
 | `list`, `remove MOLD` | Lists the molds' names, or removes one. |
 
-Automatic control runs the leak test, opens the first inlet, and opens each other inlet once its cell is wet. It closes a vent when resin shows in its trap, and every valve when all of the cloth is wet. It acts only as time passes, so step the mold or give it a pace.
+Automatic control runs the leak test, and then holds the first inlet open when any of its cells is wet, or no cloth is wet at all. It holds each other inlet open only when all of its cells are wet. It closes a vent when resin shows in its trap, and every valve when all of the cloth is wet. It acts only as time passes, so step the mold or give it a pace.
 
 ### Polling it
 
@@ -88,7 +117,7 @@ Automatic control runs the leak test, opens the first inlet, and opens each othe
 | `front MOLD` | A listing of the wet cells that touch dry cloth: `x`, `y` |
 | `islands MOLD` | A listing of the dry regions cut off from every open vent: `x` and `y` of one cell, `cells`, `pressure`, and the bounds `left`, `top`, `right`, `bottom` |
 | `leaks MOLD` | A listing: `x`, `y`, `rate`, `state` (leaking, or plugged by resin) |
-| `valves MOLD` | A listing: `name`, `x`, `y`, `cloth` (wet or dry), `kind`, `valve` (open or closed), and the resin in its `hose` and a vent's `trap` |
+| `valves MOLD` | A listing: `name`, `x`, `y`, `cloth` (wet or dry), `kind`, `valve` (open or closed), and the resin in its `hose` and a vent's `trap`. A line's position is its first point, and it's wet only when all of its cells are. |
 | `route MOLD VALVE` | A listing of an inlet's or a vent's cells, in order: `x`, `y`, `cloth` |
 | `sensors MOLD` | A listing: `name`, `x`, `y`, `cloth`, `pressure`, and the time that resin `arrived` |
 | `map MOLD` | A listing of rows: `#` is wet, `.` dry, `!` cut off, and `_` outside the blade |
@@ -97,9 +126,17 @@ Automatic control runs the leak test, opens the first inlet, and opens each othe
 
 Resin flows between neighboring cells by Darcy's law, more slowly in thick cloth and as it ages. Air moves only through dry cloth, so a region that's cut off keeps its air, and shrinks only until that air pushes back as hard as the resin. A very small one disappears. The constants are plausible, and aren't calibrated to a real resin or cloth. The largest mold runs about 2,000 simulated seconds in a real one.
 
+A line has one valve, and one hose that holds half a liter for each of its cells. Each second it serves its cells in order. A feed line draws at each as an inlet there would, and no resin reaches the cloth until its hose is full. A vacuum line pumps every dry region that has one of its cells. Its membrane passes no resin until all of them are wet, and from then on it drains each into one trap.
+
+The model leaves out what happens inside a line:
+- It loses no pressure along its length, so its far end works as well as its near end, however long it is.
+- Its hose fills as a whole, with no front that runs along it.
+- Open or closed, it carries nothing from one of its cells to another. A real hose is a channel that resin can race along.
+- Its membrane never clogs or leaks early, and gives way along its whole length at once.
+
 ## What's proved
 
-These hold for any mold, whatever is done to it. They stop at the mold itself: reading a request, finding its mold and writing the reply are only tested.
+These hold for any mold, whatever is done to it. They stop at the mold itself: reading a request, working out which cells a line covers, finding its mold and writing the reply are only tested.
 
 **The leak test**
 - **No inlet is open, and no resin has been drawn, unless the leak test has passed.**
@@ -108,18 +145,20 @@ These hold for any mold, whatever is done to it. They stop at the mold itself: r
 - A bag that's cleared to begin its infusion leaks at most 100 Pa a minute in each piece of cloth, however its vents were worked. That a tight bag gets low enough to pass is only tested.
 
 **Automatic control**
-- **It opens a later inlet only if the cloth under it is already full of resin.** The first inlet waits too, once any cloth is wet.
-- After a pass it starts the infusion. Until the resin sets or all of the cloth is wet, it keeps open every inlet that resin has reached, and just the vents whose traps are empty. When all of the cloth is wet, it closes every valve. When it starts a test, and that it closes an inlet that resin hasn't reached, are only tested.
+- **It opens a later inlet, or leaves one open, only if every cell under it is already full of resin.** Once any cloth is wet, it opens the first inlet only if one of that inlet's cells is.
+- After a pass it starts the infusion. Until the resin sets or all of the cloth is wet, it keeps open the first inlet if any of its cells is wet, each later one whose cells all are, and just the vents whose traps are empty. When all of the cloth is wet, it closes every valve. When it starts a test, and when it closes the first inlet or opens it again on cloth that's all dry, are only tested.
 - An operator can't work a valve while it's in charge. In manual mode, a valve moves only when a command names it.
 
 **The resin**
-- **Resin drawn equals the resin in the cloth, hoses and traps.** None of them holds a negative amount, and no hose is overfull.
-- Resin enters the cloth only at an open inlet, leaves it only at an open vent, and goes only between cells that share a side. A closed valve's hose and trap don't change, whatever the other valves are doing.
+- **Resin drawn equals the resin in the cloth, hoses and traps.** None of them holds a negative amount, and no hose holds more than half a liter for each of its cells.
+- **A vacuum line's hose and trap are empty while any cell under it is dry.** That it drains them once they're all wet is only tested.
+- An inlet gives the cloth nothing until its hose is full.
+- Resin enters the cloth only at an open inlet's cells, leaves it only at an open vent's, and goes only between cells that share a side. A closed valve's hose and trap don't change, whatever the other valves are doing.
 - Wet cloth stays wet.
 - The resin is mixed only when an inlet first opens. It then ages with the clock until its gel time, and from then on none moves.
 
 **What callers poll**
-- The pockets of air are just the connected regions of dry cloth, and the islands are just those with no open vent.
+- The pockets of air are just the connected regions of dry cloth, and the islands are just those with no cell under an open vent.
 - The front is just the wet cells that touch dry cloth, and the counts of wet and dry cells are right.
 
 **Refusals.** `test`, `leak`, `patch`, `open` and `close` leave a mold as it was if it refuses them. For the other commands, that's only tested.
@@ -127,9 +166,10 @@ These hold for any mold, whatever is done to it. They stop at the mold itself: r
 ## What's only tested
 
 - How fast resin and air move, and so the pressures and the times. It's proved, though, that the pump never makes a leak worse.
+- That an open line serves each of its cells, and in order.
 - That no resin strays outside the blade.
-- The text of each reply, an island's bounds and a sensor's arrival time. The listings are compared with a plain model on random molds.
+- The text of each reply, an island's bounds and a sensor's arrival time. The listings are compared with a plain model on random molds, with lines and without.
 - Parsing requests and layouts, and that each command does through the server what it does to a mold, in every phase.
-- Long steps, pacing, clients that act at once, a server that stalls, shutting down, and the largest mold, even with a leak in every cell.
+- Long steps, pacing, clients that act at once, a server that stalls, shutting down, the longest line, and the largest mold, even with a leak in every cell.
 
 Indexes and arithmetic that the compiler couldn't prove safe are checked at run time, and the proofs say nothing of a change that fails such a check. It's meant to end that connection or stop that mold's clock, and leave the mold as it was before that change. No test makes one fail, and none runs the server out of memory or connections.
