@@ -1,8 +1,8 @@
 # Notes
 
 ## Open questions about the spec
-- **Which refusal does a layout get if its lines cover too many cells, and it has another fault too?** A fault in one fitting, such as `no_cloth`, comes before `too_big`, as it does when there are too many inlets.
-- **What does `route` say to a word that can't be a name, such as `a!`?** `err bad_name`, as `open` does. A well-formed name that isn't an inlet's or a vent's, such as a sensor's, is `err no_valve`.
+- **Should a cue open an inlet whose own cloth is still dry?** The ticket opens a cued inlet once resin has reached its sensor, but SPEC.md opens a later inlet only after resin has reached the inlet (rule 2). Rule 2 is kept, so a cued inlet waits for both, and a cue can delay an inlet but never bring it forward.
+- **Which refusal does a layout get if a cue is wrong in more than one way, or it has another fault too?** What the cues name is checked last, a cue at a time. A second cue for an inlet is `bad_cue` if it names no sensor. So is a cue with a word that can't be a name, such as `a!`.
 
 ## Rules that must always hold
 1. No inlet opens before the vacuum leak test has passed.
@@ -15,6 +15,8 @@
 8. Wet cloth stays wet.
 9. Air gets into the bag no faster than its leaks' rates.
 10. A vacuum line's hose and trap stay empty while any cell under it is dry.
+11. Automatic control never opens a cued inlet, or leaves it open, while its sensor is dry.
+12. A mold with no cue runs exactly as it did before there were cues.
 
 They hold whether an inlet or a vent is one cell or a line.
 
@@ -28,14 +30,22 @@ The owner has settled these:
 - A region whose only vents are closed is cut off, until one of them opens again.
 - Molds are kept in memory, and anyone who can connect may operate any of them.
 - Replies to requests that are sent together may come together, so one can wait for a long `step` that was sent after it.
+- A fault in one fitting, such as `no_cloth`, comes before `too_big`, whether a layout has too many inlets or its lines cover too many cells.
+- `route` answers a word that can't be a name, such as `a!`, with `err bad_name`, as `open` does. A well-formed name that isn't an inlet's or a vent's, such as a sensor's, is `err no_valve`.
+
+Cues:
+- `cue INLET SENSOR` may come anywhere in a layout. Any inlet but the first may have one, and several may share a sensor.
+- Automatic control holds a cued inlet open only when its sensor is wet, as well as all of its own cells. In manual mode a cue does nothing.
+- A cue that doesn't name a later inlet and a sensor is `err bad_cue`, a second for one inlet is `err duplicate`, and one without exactly two words is `err bad_line`.
+- In `valves`, a cued inlet's line ends with `cue=SENSOR`.
 
 The rest:
 - A long `step` isn't one change. Other clients see it progress and may act partway, and steps that overlap add up.
 - A `step` that's cut short, by a shutdown (`err stopping`) or the mold's removal (`err no_mold`), is the exception to rule 6: the seconds that it had run aren't undone. One whose client disconnects runs to its end.
 - A paced mold advances once in each real second. If the server can't keep up, it runs slowly and doesn't catch up later.
 - After a failed test, automatic control waits. It tests again when the bag is punctured or patched, or an operator sends `test`.
-- When automatic control takes over, it closes any later inlet that has a dry cell, and reopens any vent whose trap is empty. If some cloth is already wet, the first inlet is closed until resin has reached one of its cells.
-- Automatic control never opens a later inlet that has a cell on a piece of cloth that resin can't reach. A piece with no vent fails the leak test.
+- When automatic control takes over, it closes any later inlet that has a dry cell or is cued to a dry sensor, and reopens any vent whose trap is empty. If some cloth is already wet, the first inlet is closed until resin has reached one of its cells. That can leave every inlet closed, and the infusion then stalls until an operator opens one.
+- Automatic control never opens a later inlet that has a cell, or its cue's sensor, on a piece of cloth that resin can't reach. A piece with no vent fails the leak test.
 - Cells that touch only at a corner pass neither resin nor air, even under one line, and a vent draws no air at a cell that's wet.
 - A leak's rate is the same in a region of any size. A second `leak` in the same cell replaces its rate, and voids a test only if the rate is different.
 - The pump holds a leaking region short of a full vacuum by five minutes' worth of its leaks. After a puncture, the pressure rises to that at the leaks' own rate.
