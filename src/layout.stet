@@ -23,8 +23,12 @@ pub type Layout {
   pub readonly inlets: List<Fitting>,  // Automatic control begins with the first.
   pub readonly vents: List<Fitting>,
   pub readonly sensors: List<Fitting>,
+  pub readonly cues: List<Fitting?>,  // For each inlet, the sensor that it's tied to.
   pub readonly gel_time: GelTime,
 }
+
+// A `cue` line as it was written, before its names are looked up.
+type CueLine { inlet: Text, sensor: Text }
 
 // Returns the inlet or the vent of this name.
 pub fn Layout.valve(self, name: Str) -> read Fitting fails Refusal {
@@ -38,7 +42,7 @@ pub fn Layout.valve_cell_count(self) -> Int { count_cells(@inlets) + count_cells
 pub fn parse(lines: [Text]) -> Layout {
   grid = parse_grid(lines)
   var inlets = List<Fitting>(), vents = List<Fitting>(), sensors = List<Fitting>()
-  var gel_time: GelTime? = none
+  var cue_lines = List<CueLine>(), gel_time: GelTime? = none
   for line in lines {
     words = line.words().list()
     match words {
@@ -46,6 +50,7 @@ pub fn parse(lines: [Text]) -> Layout {
       ["inlet", name, ..] => inlets.push(parse_fitting(grid, name, words[2..]))
       ["vent", name, ..] => vents.push(parse_fitting(grid, name, words[2..]))
       ["sensor", name, _, _] => sensors.push(parse_fitting(grid, name, words[2..]))
+      ["cue", inlet, sensor] => cue_lines.push(CueLine { inlet, sensor })
       ["gel", seconds] => {
         if gel_time is not none { fail Refusal.duplicate }
         gel_time = GelTime.of(parse_number(seconds)) else fail Refusal.bad_number
@@ -60,7 +65,23 @@ pub fn parse(lines: [Text]) -> Layout {
 
   names = (inlets + vents + sensors).map(fitting => fitting.name)
   if Set.of(names).size < names.size { fail Refusal.duplicate }
-  Layout { grid, inlets, vents, sensors, gel_time: gel_time else default_gel_time }
+
+  cues = resolve_cues(cue_lines, inlets, sensors)
+  Layout { grid, inlets, vents, sensors, cues, gel_time: gel_time else default_gel_time }
+}
+
+// The first inlet starts the infusion, so it can't wait for a sensor.
+fn resolve_cues(lines: [CueLine], inlets: [Fitting], sensors: [Fitting]) -> List<Fitting?> {
+  var cues: List<Fitting?> = List.filled(inlets.size, none)
+  for line in lines {
+    inlet = inlets.find_where(each => each.name == line.inlet) else fail Refusal.bad_cue
+    sensor = sensors.first_where(each => each.name == line.sensor) else fail Refusal.bad_cue
+    if inlet == 0 { fail Refusal.bad_cue }
+    if cues[inlet] is not none { fail Refusal.duplicate }
+    cues[inlet] = sensor
+  }
+
+  cues
 }
 
 // A cell that several fittings share counts once for each.

@@ -129,3 +129,43 @@ test "a line counts once toward the 64 of its kind" {
   expect refusal_of(full) is none
   expect refusal_of(full + ";{kind} extra 0 0 8 0") == :too_big
 }
+
+// ## Cues
+
+const uncued: List<Text> = [
+  "row 1 1 1",
+  "sensor s 1 0",
+  "inlet a 0 0",
+  "inlet b 1 0",
+  "inlet c 1 0 2 0",
+  "inlet d 2 0",
+  "vent v 2 0",
+  "sensor t 2 0",
+]
+
+test "a cue may come anywhere in a layout, and inlets may share a sensor" {
+  var lines = copy uncued
+  lines.insert(each(0..=uncued.size), "cue d t;cue c s;cue b t")
+  (s, t) = (Fitting { name: "s", cells: [1] }, Fitting { name: "t", cells: [2] })
+  expect layout_of(lines.join(";")).cues == [none, t, s, t]
+}
+
+expect layout_of(uncued.join(";")).cues == [none, none, none, none]
+
+test "a cue has to name a later inlet that has no other, and a sensor" {
+  for (cues, reason) in [
+    ("cue a s", Refusal.bad_cue),
+    ("cue s b", :bad_cue),
+    ("cue b c", :bad_cue),
+    ("cue b! s", :bad_cue),
+    ("cue b s!", :bad_cue),
+    ("cue a s;cue a s", :bad_cue),
+    ("cue b s;cue b nope", :bad_cue),
+    ("cue b s;cue c s;cue b t", :duplicate),
+    ("cue", :bad_line),
+    ("cue nope s;sensor off 9 0", :no_cloth),
+    ("cue nope s;sensor b 0 0", :duplicate),
+  ] {
+    expect refusal_of("{cues};{uncued.join(";")}") == reason
+  }
+}

@@ -435,6 +435,45 @@ test "lines wet the example blade by 770 seconds, where its points take 5,003" {
   })
 }
 
+// ## Cues
+
+const panel = "row 2 2 2 2 2 2 2 2;".repeat(2)
+  + "row 10 10 10 2 2 2 2 2;inlet root 0 0;inlet mid 2 0;vent tip 7 0;sensor thick 2 2"
+
+const cued_panel = "cue mid thick;" + panel
+
+test "only a cued inlet's line in the valves names a sensor" {
+  with_server(() => {
+    send_all([create_request("cued", "{cued_panel};inlet side 3 0")])
+    expect send("a", "valves cued").lines() == [
+      "ok 4",
+      "name=root x=0 y=0 cloth=dry kind=inlet valve=closed hose=0",
+      "name=mid x=2 y=0 cloth=dry kind=inlet valve=closed hose=0 cue=thick",
+      "name=side x=3 y=0 cloth=dry kind=inlet valve=closed hose=0",
+      "name=tip x=7 y=0 cloth=dry kind=vent valve=open hose=0 trap=0",
+    ]
+  })
+}
+
+test "a cue that's misnamed, repeated or malformed makes no mold" {
+  with_server(() => {
+    for (cues, reason) in [
+      ("cue root thick", "bad_cue"),
+      ("cue tip thick", "bad_cue"),
+      ("cue nope thick", "bad_cue"),
+      ("cue mid tip", "bad_cue"),
+      ("cue mid nope", "bad_cue"),
+      ("cue mid thick;cue mid thick", "duplicate"),
+      ("cue mid", "bad_line"),
+      ("cue mid thick thick", "bad_line"),
+    ] {
+      expect outcome("a", create_request("refused", "{panel};{cues}")) == reason
+    }
+
+    expect send("a", "list") == "ok 0"
+  })
+}
+
 // ## The server against molds that the test holds
 
 const patchwork =

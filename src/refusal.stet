@@ -5,12 +5,13 @@ pub table Refusal | message: Str {
   bad_name        | "a name is 1 to 32 letters, digits, dashes or underscores"
   bad_number      | "a number is malformed or out of range"
   too_long        | "the line or the layout is too long"
-  bad_line        | "a line isn't a well-formed row, inlet, vent, sensor or gel"
+  bad_line        | "a line isn't a well-formed row, inlet, vent, sensor, cue or gel"
+  bad_cue         | "a cue must name an inlet after the first, and then a sensor"
   ragged          | "every row must have the same number of cells"
   too_big         | "the layout has too many cells, inlets, vents or sensors"
   incomplete      | "a layout needs cloth, an inlet and a vent"
   no_cloth        | "there's no cloth at that position"
-  duplicate       | "a name or the gel time is given twice"
+  duplicate       | "a name, an inlet's cue or the gel time is given twice"
   exists          | "a mold already has that name"
   no_mold         | "there's no such mold"
   no_valve        | "the mold has no such inlet or vent"

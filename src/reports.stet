@@ -105,9 +105,10 @@ fn resin_used(mold: Mold) -> Text {
 fn valves(mold: Mold) -> List<Text> {
   var lines = List<Text>()
   for index, inlet in mold.layout.inlets {
+    cue = if mold.layout.cues[index] is some(sensor) { " cue={sensor.name}" } else { "" }
     lines.push(
       "{fitting_fields(mold, inlet)} kind=inlet {valve_field(mold.inlet_is_open[index])}"
-        + " hose={mold.resin.inlet_hoses[index]}"
+        + " hose={mold.resin.inlet_hoses[index]}{cue}"
     )
   }
 
