@@ -143,3 +143,50 @@ test "on taking over, it closes a later line that's partly wet, and a first that
   mold.tick()
   expect mold.inlet_is_open == [false, false]
 }
+
+// ## Cues
+
+// Resin gets to the cells of this strip one at a time, from the left.
+fn cued_strip(inlet: Str, sensor_x: Int) -> Mold {
+  fittings = "inlet first 0 0;inlet later {inlet};vent out 7 0;sensor s {sensor_x} 0"
+  Mold(layout_of("{sheet(8, 1, 2)}{fittings};cue later s"))
+}
+
+test "a cued inlet waits for its sensor and its own cells, whichever resin gets to last" {
+  (inlet, last_x) = each(("3 0", 3), ("2 0 4 0", 4))
+  sensor_x = each(0..7)
+  var mold = cued_strip(inlet, sensor_x)
+  mold.set_mode(:auto)
+  while mold.resin.is_dry(max(last_x, sensor_x)) {
+    mold.tick()
+    expect not mold.inlet_is_open[1] and not mold.has_set()
+  }
+
+  mold.tick()
+  expect mold.inlet_is_open == [true, true]
+}
+
+test "on taking over, it holds a cued inlet open only if its sensor is wet, even if no other is" {
+  for (sensor_x, is_open) in [(3, true), (6, false)] {
+    var mold = cued_strip("3 0", sensor_x)
+    mold.start_leak_test()
+    run(edit mold, 420)
+    mold.set_valve("later", true)
+    run(edit mold, 20)
+    expect mold.resin.is_wet(3) and mold.inlet_is_open == [false, true]
+
+    mold.set_valve("later", each(false, true))
+    mold.set_mode(:auto)
+    mold.tick()
+    expect mold.inlet_is_open == [false, is_open]
+  }
+}
+
+test "in manual mode, a wet sensor opens nothing" {
+  var mold = cued_strip("1 0", 2)
+  mold.start_leak_test()
+  run(edit mold, 420)
+  mold.set_valve("first", true)
+  run(edit mold, 300)
+  expect mold.resin.is_wet(2) and not mold.is_all_wet() and mold.inlet_is_open == [true, false]
+}

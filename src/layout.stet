@@ -26,6 +26,8 @@ pub type Layout {
   pub readonly cues: List<Fitting?>,  // For each inlet, the sensor that it's tied to.
   pub readonly gel_time: GelTime,
 }
+  // Only a later inlet has a cue.
+  claim @cues.size == @inlets.size and @cues.size > 0 and @cues[0] is none
 
 // A `cue` line as it was written, before its names are looked up.
 type CueLine { inlet: Text, sensor: Text }

@@ -474,6 +474,76 @@ test "a cue that's misnamed, repeated or malformed makes no mold" {
   })
 }
 
+test "with no cue, the panel sets with an island in its thick corner" {
+  with_server(() => {
+    send_all([create_request("plain", panel), "auto plain", "step plain 516"])
+    expect item("valves plain", 1) == "name=mid x=2 y=0 cloth=wet kind=inlet valve=open hose=47767"
+
+    step_to("plain", 15_000)
+    expect status_field("plain", "phase") == "set" and item("map plain", 2) == "##!#####"
+  })
+}
+
+test "a cued inlet opens a second after resin reaches its sensor, and the panel is all wetted" {
+  with_server(() => {
+    send_all([create_request("cued", cued_panel), "auto cued", "step cued 600"])
+    expect item("valves cued", 1)
+      == "name=mid x=2 y=0 cloth=wet kind=inlet valve=closed hose=0 cue=thick"
+
+    step_to("cued", 1_003)
+    expect item("sensors cued", 0).ends_with(" arrived=1003")
+    expect item("valves cued", 1).contains(" valve=closed ")
+    step_to("cued", 1_004)
+    expect item("valves cued", 1).ends_with(" valve=open hose=30665 cue=thick")
+
+    step_to("cued", 1_376)
+    expect send("a", "status cued").ends_with(" wet=24 dry=0 islands=0")
+    expect send("a", "resin cued")
+      .starts_with("ok drawn=9548550 cloth=8463506 hoses=1085044 traps=0 ")
+    step_to("cued", 1_377)
+    expect send("a", "valves cued").count("valve=closed") == 3
+  })
+}
+
+test "a line and a point that share a sensor open together" {
+  with_server(() => {
+    layout = panel.replace("inlet mid 2 0", "inlet mid 2 0 2 1")
+      + ";inlet side 3 0;cue mid thick;cue side thick"
+    send_all([create_request("shared", layout), "auto shared"])
+    for (time, state) in [(1_003, " valve=closed "), (1_004, " valve=open ")] {
+      step_to("shared", time)
+      expect item("valves shared", 1).contains(state) and item("valves shared", 2).contains(state)
+    }
+
+    step_to("shared", 1_296)
+    expect status_field("shared", "dry") != "0"
+    step_to("shared", 1_297)
+    expect status_field("shared", "dry") == "0"
+    expect send("a", "resin shared")
+      .starts_with("ok drawn=10779620 cloth=8644346 hoses=2135274 traps=0 ")
+  })
+}
+
+test "an operator may open an inlet before its cue, and automatic control closes it again" {
+  with_server(() => {
+    send_all([create_request("byhand", cued_panel), "auto byhand", "step byhand 600"])
+    send_all(["manual byhand", "open byhand mid", "step byhand 5"])
+    expect item("valves byhand", 1).ends_with(" valve=open hose=196115 cue=thick")
+
+    send_all(["auto byhand", "step byhand 1"])
+    expect item("valves byhand", 1).ends_with(" valve=closed hose=196115 cue=thick")
+  })
+}
+
+test "an inlet stays closed if resin can't reach its sensor" {
+  with_server(() => {
+    layout = "row 2 2 2 0 2;inlet a 0 0;inlet b 1 0;vent v 2 0;vent w 4 0;sensor far 4 0;cue b far"
+    send_all([create_request("apart", layout), "auto apart", "step apart 3600"])
+    expect item("map apart", 0) == "###_."
+    expect item("valves apart", 1).ends_with(" cloth=wet kind=inlet valve=closed hose=0 cue=far")
+  })
+}
+
 // ## The server against molds that the test holds
 
 const patchwork =

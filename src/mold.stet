@@ -326,13 +326,18 @@ pub fn Mold.tick(edit self) {
     }
   }
 
-  // It never leaves an inlet closed that resin has reached, while there's still cloth to wet.
+  // It never opens a cued inlet, or leaves one open, while its sensor is dry.
+  claim if old (@mode is :auto and not @has_set()) {
+    every inlet, is_open in @inlet_is_open { not (is_open and awaits_cue(old self, inlet)) }
+  }
+
+  // Only a cue keeps an inlet closed that resin has reached, while there's still cloth to wet.
   claim if old (@mode is :auto
       and @leak_test is :passed(_)
       and not @has_set()
       and not @is_all_wet()) {
     every inlet in 0..@inlet_is_open.size {
-      if was_reached(old self, inlet) { @inlet_is_open[inlet] }
+      if was_reached(old self, inlet) and not awaits_cue(old self, inlet) { @inlet_is_open[inlet] }
     }
   }
 
@@ -396,6 +401,13 @@ spec fn was_reached(mold: Mold, inlet: Int) -> Bool {
   } else {
     every cell in line.cells { wet_at(mold.resin, cell) }
   }
+}
+
+// Whether an inlet is tied to a sensor that resin hasn't reached.
+spec fn awaits_cue(mold: Mold, inlet: Int) -> Bool {
+  0 <= inlet < mold.layout.cues.size
+    and mold.layout.cues[inlet] is some(sensor)
+    and not wet_at(mold.resin, sensor.cells[0])
 }
 
 // A failed test is left for an operator, since another would fail too until the bag is patched.
