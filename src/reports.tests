@@ -91,9 +91,14 @@ const width = 6
 const height = 4
 
 // Uneven cloth with a few holes, and fittings anywhere, even on the same cells.
-fn random_mold(edit rng: random.Rng, has_lines: Bool, sensors: [Str] = ["sensor s"]) -> Mold {
+fn random_mold(
+  edit rng: random.Rng,
+  has_lines: Bool,
+  sensors: [Str] = ["sensor s"],
+  cues: Str = "",
+) -> Mold {
   var cloth = List.filled_by(width * height, _ => [0, 1, 1, 2, 4, 4, 9, 99][rng.below(8)])
-  var text = "gel {[1, 200, 5_000, 5_000][rng.below(4)]}"
+  var text = "gel {[1, 200, 5_000, 5_000][rng.below(4)]};{cues}"
   for fitting in ["inlet v0", "inlet v1", "inlet v2", "vent v3", "vent v4"] + sensors {
     count = if has_lines and not sensors.has(fitting) { 1 + rng.below(3) } else { 1 }
     points = List.filled_by(count, _ => Point { x: rng.below(width), y: rng.below(height) })
@@ -214,6 +219,46 @@ test "whatever is done to whatever mold, the replies keep the rules" {
   // The runs have to get far enough to mean something.
   expect infused_count >= 15 and island_count >= 5
   if has_lines { expect partly_wet_count >= 100 }
+}
+
+// Works out from the replies whether resin has reached a later inlet, and any sensor that cues it.
+fn wet_inlet_and_cue(mold: Mold, inlet: Int) -> (Bool, Bool) {
+  valve = items(mold, :valves)[inlet]
+  is_held = items(mold, :sensors).any(sensor => {
+    valve.ends_with(" cue={field(sensor, "name")}") and field(sensor, "arrived") == "-"
+  })
+
+  (field(valve, "cloth") == "wet", not is_held)
+}
+
+test "whatever was done to whatever mold, a later inlet opens just when it and its cue are wet" {
+  set_time_limit(120s)
+  has_lines = each(false, true)
+  var seen = Map<(Bool, Bool), Int>()
+  for seed in 0..40 {
+    var rng = random.new(seed)
+    cues = ["cue v2 s", "cue v1 t;cue v2 s", "cue v2 t;cue v1 t"][seed % 3]
+    var mold = random_mold(edit rng, has_lines, ["sensor s", "sensor t"], cues)
+    mold.start_leak_test()
+    for _ in 0..420 { mold.tick() }
+    for _ in 0..30 {
+      operate_at_random(edit mold, edit rng) catch _ {}
+      for _ in 0..rng.below(60) { mold.tick() }
+      if mold.has_set() or mold.is_all_wet() { break }
+
+      var taken_over = copy mold
+      taken_over.set_mode(:auto)
+      taken_over.tick()
+      for inlet in [1, 2] {
+        state = wet_inlet_and_cue(mold, inlet)
+        expect taken_over.inlet_is_open[inlet] == (state == (true, true))
+        if inlet == 2 { seen.increment(state) }
+      }
+    }
+  }
+
+  // Resin has to have reached a cued inlet and its sensor in both orders.
+  expect seen.size == 4 and seen.all((_, count) => count >= 10)
 }
 
 // ## A plain model of the listings

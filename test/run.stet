@@ -101,6 +101,29 @@ fn infuse_longest_line(edit client: Connection) {
   check(read_line(edit client).starts_with("err too_big"), "too many cells are refused")
 }
 
+// All 63 later inlets have cues. The sensors alternate between the first inlet and the far corner.
+fn infuse_most_cues(edit client: Connection) {
+  var layout = "row{" 2".repeat(256)}\n".repeat(64) + "vent out 255 63\n"
+  for i in 0..64 {
+    layout.add("inlet in-{i} 1 0\nsensor at-{i} {if i % 2 == 0 { "1 0" } else { "255 63" }}\n")
+    if i > 0 { layout.add("cue in-{i} at-{i}\n") }
+  }
+
+  for line in ["create cued\n{layout}end", "auto cued", "step cued 500"] {
+    _ = ask(edit client, line)
+  }
+
+  valves = ask_for_list(edit client, "valves cued")
+  for i in 1..64 {
+    check(valves[i].ends_with(" cue=at-{i}"), valves[i])
+    check(valves[i].contains(" valve=open ") == (i % 2 == 0), valves[i])
+  }
+
+  // These bring the layout to its limit of 1,024 lines.
+  client.send("create over\n{layout}{"cue in-63 at-63\n".repeat(768)}end\n")
+  check(read_line(edit client).starts_with("err duplicate"), "too many cues are refused")
+}
+
 // Returns once a mold's clock has passed a time.
 fn watch(edit client: Connection, mold: Str, time: Int) {
   for _ in 0..600 {
@@ -124,6 +147,7 @@ fn main() {
   infuse_example(edit client)
   infuse_largest(edit client)
   infuse_longest_line(edit client)
+  infuse_most_cues(edit client)
 
   // Give the server more than it can keep up with. It still has to answer, and run a small mold.
   second_socket = net.connect("127.0.0.1", port)
