@@ -33,12 +33,6 @@ The owner has settled these:
 - A fault in one fitting, such as `no_cloth`, comes before `too_big`, whether a layout has too many inlets or its lines cover too many cells.
 - `route` answers a word that can't be a name, such as `a!`, with `err bad_name`, as `open` does. A well-formed name that isn't an inlet's or a vent's, such as a sensor's, is `err no_valve`.
 
-Cues:
-- `cue INLET SENSOR` may come anywhere in a layout. Any inlet but the first may have one, and several may share a sensor.
-- Automatic control holds a cued inlet open only when its sensor is wet, as well as all of its own cells. In manual mode a cue does nothing.
-- A cue that doesn't name a later inlet and a sensor is `err bad_cue`, a second for one inlet is `err duplicate`, and one without exactly two words is `err bad_line`.
-- In `valves`, a cued inlet's line ends with `cue=SENSOR`.
-
 The rest:
 - A long `step` isn't one change. Other clients see it progress and may act partway, and steps that overlap add up.
 - A `step` that's cut short, by a shutdown (`err stopping`) or the mold's removal (`err no_mold`), is the exception to rule 6: the seconds that it had run aren't undone. One whose client disconnects runs to its end.

@@ -70,6 +70,21 @@ ___....######_________________
 
 It's all wet at 770 seconds, where the three inlets take until 5,003.
 
+Resin runs ahead in thin cloth and lags in thick, so an inlet can open too soon even after resin has reached it. A cue holds it back until resin reaches a sensor in the slow spot:
+
+    create panel
+    row  2  2  2 2 2 2 2 2
+    row  2  2  2 2 2 2 2 2
+    row 10 10 10 2 2 2 2 2
+    inlet root 0 0
+    inlet mid 2 0
+    vent tip 7 0
+    sensor thick 2 2
+    cue mid thick
+    end
+
+Without the cue, automatic control opens `mid` at 516 seconds, and the panel sets with a dry island in its thick corner. With it, `mid` opens at 1,004, and the panel is all wet at 1,376.
+
 There's no sign-in, so listen only where you trust every caller. Molds are shared by all connections, and last until they're removed or the server stops.
 
 ## The protocol
@@ -85,10 +100,13 @@ Time is in simulated seconds, resin in microliters, and pressure in absolute pas
     inlet NAME X Y ...    at least one; automatic control begins with the first
     vent NAME X Y ...     at least one
     sensor NAME X Y
+    cue INLET SENSOR      automatic control keeps the inlet closed until resin reaches the sensor
     gel SECONDS           how long the resin takes to set: 14,400 by default, 86,400 at most
     end
 
 An inlet or a vent takes one point or more, joined by straight legs. A leg takes one cell at each step along its longer direction: the nearest to the true line, and on a tie the one with the smaller coordinate. A cell that's passed again counts only the first time, and lines may cross or share cells.
+
+Any inlet but the first may have one cue, whether it's one cell or a line, and several may share a sensor. A `cue` may come anywhere in the layout, even before the fittings that it names. It's `err bad_cue` if it doesn't name a later inlet and a sensor, `err duplicate` if the inlet already has one, and `err bad_line` without exactly two words after it.
 
 There's one reply, after `end`. If a fitting leaves the cloth, it's `err no_cloth`, ending with the `name` of the first that does, and the `x` and `y` of its first listed point that's off the cloth, or else of the first such cell on its path.
 
@@ -106,7 +124,7 @@ A mold has at most 16,384 cells, 256 on a side, and 64 each of inlets, vents and
 | `pace MOLD N` | Runs the clock by itself, at up to 3,600 simulated seconds each real second. 0 stops it. |
 | `list`, `remove MOLD` | Lists the molds' names, or removes one. |
 
-Automatic control runs the leak test, and then holds the first inlet open when any of its cells is wet, or no cloth is wet at all. It holds each other inlet open only when all of its cells are wet. It closes a vent when resin shows in its trap, and every valve when all of the cloth is wet. It acts only as time passes, so step the mold or give it a pace.
+Automatic control runs the leak test, and then holds the first inlet open when any of its cells is wet, or no cloth is wet at all. It holds each other inlet open only when all of its cells are wet, and its sensor too if it has a cue. So a cue can delay an inlet, but never opens one over dry cloth. It closes a vent when resin shows in its trap, and every valve when all of the cloth is wet. It acts only as time passes, so step the mold or give it a pace. In manual mode a cue does nothing.
 
 ### Polling it
 
@@ -117,7 +135,7 @@ Automatic control runs the leak test, and then holds the first inlet open when a
 | `front MOLD` | A listing of the wet cells that touch dry cloth: `x`, `y` |
 | `islands MOLD` | A listing of the dry regions cut off from every open vent: `x` and `y` of one cell, `cells`, `pressure`, and the bounds `left`, `top`, `right`, `bottom` |
 | `leaks MOLD` | A listing: `x`, `y`, `rate`, `state` (leaking, or plugged by resin) |
-| `valves MOLD` | A listing: `name`, `x`, `y`, `cloth` (wet or dry), `kind`, `valve` (open or closed), and the resin in its `hose` and a vent's `trap`. A line's position is its first point, and it's wet only when all of its cells are. |
+| `valves MOLD` | A listing: `name`, `x`, `y`, `cloth` (wet or dry), `kind`, `valve` (open or closed), and the resin in its `hose` and a vent's `trap`. A cued inlet's line ends with `cue`, its sensor's name. A line's position is its first point, and it's wet only when all of its cells are. |
 | `route MOLD VALVE` | A listing of an inlet's or a vent's cells, in order: `x`, `y`, `cloth` |
 | `sensors MOLD` | A listing: `name`, `x`, `y`, `cloth`, `pressure`, and the time that resin `arrived` |
 | `map MOLD` | A listing of rows: `#` is wet, `.` dry, `!` cut off, and `_` outside the blade |
@@ -136,7 +154,7 @@ The model leaves out what happens inside a line:
 
 ## What's proved
 
-These hold for any mold, whatever is done to it. They stop at the mold itself: reading a request, working out which cells a line covers, finding its mold and writing the reply are only tested.
+These hold for any mold, whatever is done to it. They stop at the mold itself: reading a request, working out which cells a line covers and which inlet and sensor a cue names, finding its mold and writing the reply are only tested.
 
 **The leak test**
 - **No inlet is open, and no resin has been drawn, unless the leak test has passed.**
@@ -146,7 +164,8 @@ These hold for any mold, whatever is done to it. They stop at the mold itself: r
 
 **Automatic control**
 - **It opens a later inlet, or leaves one open, only if every cell under it is already full of resin.** Once any cloth is wet, it opens the first inlet only if one of that inlet's cells is.
-- After a pass it starts the infusion. Until the resin sets or all of the cloth is wet, it keeps open the first inlet if any of its cells is wet, each later one whose cells all are, and just the vents whose traps are empty. When all of the cloth is wet, it closes every valve. When it starts a test, and when it closes the first inlet or opens it again on cloth that's all dry, are only tested.
+- **It never opens a cued inlet, or leaves one open, while its sensor is dry.** Once the resin has set, though, every valve stays as it is.
+- After a pass it starts the infusion. Until the resin sets or all of the cloth is wet, it keeps open the first inlet if any of its cells is wet, each later one whose cells all are unless it's cued to a dry sensor, and just the vents whose traps are empty. When all of the cloth is wet, it closes every valve. When it starts a test, and when it closes the first inlet or opens it again on cloth that's all dry, are only tested.
 - An operator can't work a valve while it's in charge. In manual mode, a valve moves only when a command names it.
 
 **The resin**
