@@ -154,18 +154,25 @@ The model leaves out what happens inside a line:
 
 ## What's proved
 
-These hold for any mold, whatever is done to it. They stop at the mold itself: reading a request, working out which cells a line covers and which inlet and sensor a cue names, finding its mold and writing the reply are only tested.
+These hold for any mold, whatever is done to it. The proofs stop at the mold itself. Reading a request, finding its mold and writing the reply are only tested, and so is working out which cells a line covers, and which inlet and sensor a cue names.
+
+A cell is wet once it's full of resin, and dry until then. A region is a connected patch of dry cloth.
 
 **The leak test**
-- **No inlet is open, and no resin has been drawn, unless the leak test has passed.**
-- A test passes only at the end of its 420 seconds, and then exactly when every pocket of air is at 11,000 Pa or less, and leaks at most 100 Pa a minute.
-- Before the infusion, any change to the leaks voids a test, and a second `test` sets a pass aside and starts from the beginning.
-- A bag that's cleared to begin its infusion leaks at most 100 Pa a minute in each piece of cloth, however its vents were worked. That a tight bag gets low enough to pass is only tested.
+- **No inlet is open, and no resin has been drawn, unless the leak test has passed.** A pass doesn't promise that the vacuum is still there, and it stands if the bag is punctured after an inlet has opened.
+- A test passes only at the end of its 420 seconds, and then exactly when every region is at 11,000 Pa or less, and leaks at most 100 Pa a minute. That the pump gets a tight bag that low is only tested.
+- Before the infusion, any change to the leaks voids a test, and a new `test` sets a pass aside and starts from the beginning.
+- So when the infusion begins, no piece of cloth leaks more than 100 Pa a minute, however the vents were worked.
 
 **Automatic control**
-- **It opens a later inlet, or leaves one open, only if every cell under it is already full of resin.** Once any cloth is wet, it opens the first inlet only if one of that inlet's cells is.
-- **It never opens a cued inlet, or leaves one open, while its sensor is dry.** Once the resin has set, though, every valve stays as it is.
-- After a pass it starts the infusion. Until the resin sets or all of the cloth is wet, it keeps open the first inlet if any of its cells is wet, each later one whose cells all are unless it's cued to a dry sensor, and just the vents whose traps are empty. When all of the cloth is wet, it closes every valve. When it starts a test, and when it closes the first inlet or opens it again on cloth that's all dry, are only tested.
+
+It sets the valves at the start of each simulated second, before any resin moves, and these rules are about what it does then. So `auto` by itself leaves the valves as they were, and once the resin has set, they all stay as they are.
+- **It opens a later inlet, or leaves one open, only if every cell under it is wet.**
+- **It never opens a cued inlet, or leaves one open, while its sensor is dry.**
+- Once any cloth is wet, it opens the first inlet only if one of that inlet's cells is.
+- After a pass it starts the infusion. It may not finish it: on taking over from an operator, it can close every inlet.
+- From a pass until all of the cloth is wet, it keeps the first inlet open if any of its cells is wet. It keeps a later one open if all of its cells are, and its cue's sensor too if it has one.
+- Until all of the cloth is wet, it keeps open just the vents whose traps are empty. Then it closes every valve.
 - An operator can't work a valve while it's in charge. In manual mode, a valve moves only when a command names it.
 
 **The resin**
@@ -177,14 +184,15 @@ These hold for any mold, whatever is done to it. They stop at the mold itself: r
 - The resin is mixed only when an inlet first opens. It then ages with the clock until its gel time, and from then on none moves.
 
 **What callers poll**
-- The pockets of air are just the connected regions of dry cloth, and the islands are just those with no cell under an open vent.
-- The front is just the wet cells that touch dry cloth, and the counts of wet and dry cells are right.
+- The islands are exactly the regions with no cell under an open vent.
+- The front is exactly the wet cells that touch dry cloth, and the counts of wet and dry cells are right.
 
-**Refusals.** `test`, `leak`, `patch`, `open` and `close` leave a mold as it was if it refuses them. For the other commands, that's only tested.
+**Refusals.** A refused `test`, `leak`, `patch`, `open` or `close` leaves the mold as it was. For the other commands, that's only tested.
 
 ## What's only tested
 
-- How fast resin and air move, and so the pressures and the times. It's proved, though, that the pump never makes a leak worse.
+- How fast resin and air move, and so the pressures and the times. It's proved that a leak lets in air no faster than its rate, with the pump on or off, but not that it lets in that much. During an infusion, a slow one can show far less (see REVIEWS.md).
+- When automatic control starts a leak test, when it closes a first inlet whose cells are all dry, and that it keeps that inlet open while no cloth is wet yet.
 - That an open line serves each of its cells, and in order.
 - That no resin strays outside the blade.
 - The text of each reply, an island's bounds and a sensor's arrival time. The listings are compared with a plain model on random molds, with lines and without.
