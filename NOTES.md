@@ -1,8 +1,7 @@
 # Notes
 
 ## Open questions about the spec
-- **Should a cue open an inlet whose own cloth is still dry?** The ticket opens a cued inlet once resin has reached its sensor, but SPEC.md opens a later inlet only after resin has reached the inlet (rule 2). Rule 2 is kept, so a cued inlet waits for both, and a cue can delay an inlet but never bring it forward.
-- **Which refusal does a layout get if a cue is wrong in more than one way, or it has another fault too?** What the cues name is checked last, a cue at a time. A second cue for an inlet is `bad_cue` if it names no sensor. So is a cue with a word that can't be a name, such as `a!`.
+None.
 
 ## Rules that must always hold
 1. No inlet opens before the vacuum leak test has passed.
@@ -16,7 +15,6 @@
 9. Air gets into the bag no faster than its leaks' rates.
 10. A vacuum line's hose and trap stay empty while any cell under it is dry.
 11. Automatic control never opens a cued inlet, or leaves it open, while its sensor is dry.
-12. A mold with no cue runs exactly as it did before there were cues.
 
 They hold whether an inlet or a vent is one cell or a line.
 
@@ -32,6 +30,10 @@ The owner has settled these:
 - Replies to requests that are sent together may come together, so one can wait for a long `step` that was sent after it.
 - A fault in one fitting, such as `no_cloth`, comes before `too_big`, whether a layout has too many inlets or its lines cover too many cells.
 - `route` answers a word that can't be a name, such as `a!`, with `err bad_name`, as `open` does. A well-formed name that isn't an inlet's or a vent's, such as a sensor's, is `err no_valve`.
+- A cued inlet waits for its own cloth to be wet, as well as its sensor (rule 2). So a cue can delay an inlet, but never bring it forward.
+- What a layout's cues name is checked last, a cue at a time. A second cue for an inlet is `bad_cue` if it names no sensor. So is a cue with a word that can't be a name, such as `a!`.
+- `auto` moves no valve until a second passes.
+- A whole layout must arrive within a minute, and every line needs its newline, even the last.
 
 The rest:
 - A long `step` isn't one change. Other clients see it progress and may act partway, and steps that overlap add up.

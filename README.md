@@ -89,7 +89,7 @@ There's no sign-in, so listen only where you trust every caller. Molds are share
 
 ## The protocol
 
-A request is a line of words. The reply is `ok`, perhaps with `key=value` fields, or `err WORD message` (src/refusal.stet lists the words). A listing is `ok N` and then N lines. A field with no value yet, or any longer, is `-`. The server closes the connection after an unknown command, a request that's too long, or a minute's silence.
+A request is a line of words, and every line needs its newline, even the last. The reply is `ok`, perhaps with `key=value` fields, or `err WORD message` (src/refusal.stet lists the words). A listing is `ok N` and then N lines. A field with no value yet, or any longer, is `-`. The server closes the connection after an unknown command, a request that's too long, or a minute's silence.
 
 Time is in simulated seconds, resin in microliters, and pressure in absolute pascals: the atmosphere is 100,000 and a full vacuum is 10,000. A cell is half a meter square, and X and Y count from 0 at the top left.
 
@@ -108,7 +108,7 @@ An inlet or a vent takes one point or more, joined by straight legs. A leg takes
 
 Any inlet but the first may have one cue, whether it's one cell or a line, and several may share a sensor. A `cue` may come anywhere in the layout, even before the fittings that it names. It's `err bad_cue` if it doesn't name a later inlet and a sensor, `err duplicate` if the inlet already has one, and `err bad_line` without exactly two words after it.
 
-There's one reply, after `end`. If a fitting leaves the cloth, it's `err no_cloth`, ending with the `name` of the first that does, and the `x` and `y` of its first listed point that's off the cloth, or else of the first such cell on its path.
+A whole layout must arrive within a minute, or the server closes the connection and makes no mold. There's one reply, after `end` and its newline. If a fitting leaves the cloth, it's `err no_cloth`, ending with the `name` of the first that does, and the `x` and `y` of its first listed point that's off the cloth, or else of the first such cell on its path.
 
 A mold has at most 16,384 cells, 256 on a side, and 64 each of inlets, vents and sensors. The cells of each inlet and vent may add up to 4,096. The server holds 256 molds. A new mold's inlets are closed, its vents are open, its pump is running and its clock is stopped.
 

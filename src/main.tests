@@ -67,6 +67,20 @@ test "a layout that's cut off creates nothing" {
   })
 }
 
+test "a layout makes no mold if it takes over a minute, or its last line has no newline" {
+  with_server(() => {
+    for (mold, pause) in [("brisk", 8s), ("slow", 12s)] {
+      for line in "create {mold}\n{strip}".lines() {
+        if not write_bytes(mold, "{line}\n", 100ms).is_closed() { wait(pause) } else { break }
+      }
+    }
+
+    expect write_bytes("a", "create unended\n{strip}", 1s).bytes() == ""
+    close("a")
+    expect send("b", "list") == "ok 1\nbrisk"
+  })
+}
+
 test "an unknown command closes the connection, and the lines after it aren't run" {
   with_server(() => {
     reply = write_bytes("a", "hello\ncreate blade\n{strip}\n", 1s)
