@@ -124,6 +124,40 @@ fn infuse_most_cues(edit client: Connection) {
   check(read_line(edit client).starts_with("err duplicate"), "too many cues are refused")
 }
 
+// Makes a mold that has passed its test, works its valves, and runs it until the resin sets.
+fn islands_once_set(edit client: Connection, layout: Str, valve_lines: [Text]) -> List<Text> {
+  for line in ["create m\n{layout}end", "test m", "step m 420"] { _ = ask(edit client, line) }
+  for line in valve_lines { _ = ask(edit client, line) }
+  _ = ask(edit client, "step m 14400")
+  islands = ask_for_list(edit client, "islands m")
+  _ = ask(edit client, "remove m")
+  islands
+}
+
+// The lower piece is infused with its vent closed, first alone and then beside the upper one.
+fn infuse_beside_other_piece(edit client: Connection) {
+  layout = "row{List.filled_by(99, x => " {x + 1}").join("")}\n".repeat(50)
+    + "row{" 0".repeat(99)}\n"
+    + "row{" 4".repeat(40)}{" 0".repeat(59)}\n".repeat(12)
+    + "inlet a 0 25 98 25\ninlet b 0 56\nvent v 0 0 98 0\nvent w 39 56\n"
+  alone = islands_once_set(edit client, layout, ["close m w", "open m b"])
+  beside = islands_once_set(edit client, layout, ["close m w", "open m b", "open m a"])
+
+  island = alone.last() else panic("no island")
+  check(beside.last() == island, "another piece's resin changes {island}")
+  check(island.starts_with("x=21 y=51 cells=228 "), island)
+  check(20_150 <= number(island, "pressure") <= 20_250, island)
+}
+
+// Resin fills 37% of the largest mold, which is sealed, and squeezes its air into the rest.
+fn infuse_largest_sealed(edit client: Connection) {
+  layout = "row{List.filled_by(256, x => " {2 + x / 16}").join("")}\n".repeat(64)
+    + "inlet a 0 0 255 0\nvent v 0 63\n"
+  [island] = islands_once_set(edit client, layout, ["close m v", "open m a"])
+    else panic("there isn't just one island")
+  check(15_000 <= number(island, "pressure") <= 16_000, island)
+}
+
 // Returns once a mold's clock has passed a time.
 fn watch(edit client: Connection, mold: Str, time: Int) {
   for _ in 0..600 {
@@ -148,6 +182,8 @@ fn main() {
   infuse_largest(edit client)
   infuse_longest_line(edit client)
   infuse_most_cues(edit client)
+  infuse_beside_other_piece(edit client)
+  infuse_largest_sealed(edit client)
 
   // Give the server more than it can keep up with. It still has to answer, and run a small mold.
   second_socket = net.connect("127.0.0.1", port)
