@@ -558,6 +558,27 @@ test "an inlet stays closed if resin can't reach its sensor" {
   })
 }
 
+// ## Pressures
+
+fn pressure_of(mold: Str, sensor: Int) -> Int {
+  value = item("sensors {mold}", sensor).words().filter_map(word => word.strip_prefix("pressure="))
+  value.first()?.to_int() else panic("no pressure")
+}
+
+test "a slow leak lets in all of its air while resin is wetting another piece of cloth" {
+  set_time_limit(120s)
+  (rate, vent_command, pressure) =
+    each((50, "close", 10_500), (20, "close", 10_200), (1, "close", 10_010), (50, "open", 10_250))
+  ramp = "row{List.filled_by(99, x => " {x + 1}").join("")};"
+  layout = "{ramp.repeat(20)}{sheet(99, 1, 0)}{ramp}"
+    + "inlet a 0 10 98 10;vent v 0 0 98 0;vent w 0 21;sensor s 1 21"
+  with_server(() => {
+    send_all([create_request("m", layout), "test m", "step m 420", "open m a"])
+    send_all(["{vent_command} m w", "leak m 2 21 {rate}", "step m 600"])
+    expect pressure_of("m", 0) == pressure
+  })
+}
+
 // ## The server against molds that the test holds
 
 const patchwork =
