@@ -22,9 +22,11 @@ pub type Pocket {
   // pocket's slow changes to rounding.
   air: Int,
 }
-  claim @volume >= 0
+  claim @volume >= 0 and @air >= 0
 
 fn Pocket.new(take cells: List<Size>, resin: Resin, pressure: Int) -> Pocket {
+  proved require pressure >= 0
+
   volume = room_for_air(cells, resin)
   Pocket { cells, volume, air: pressure * volume }
 }
@@ -32,7 +34,17 @@ fn Pocket.new(take cells: List<Size>, resin: Resin, pressure: Int) -> Pocket {
 // Air has the empty pores, and a tenth more between the fibers. That tenth stays behind when the
 // cell is wetted, which is how a very small pocket disappears.
 fn room_for_air(cells: [Size], resin: Resin) -> Int {
+  claim result == room_in(cells, resin)
+
   cells.sum(cell => max(resin.pores[cell] - resin.cloth[cell], 0) + resin.pores[cell] / 10)
+}
+
+// The same for claims, which count nothing for a cell that's off the grid.
+spec fn room_in(cells: [Size], resin: Resin) -> Int {
+  cells.sum(cell => {
+    pores = resin.pores.get(cell) else 0
+    max(pores - (resin.cloth.get(cell) else 0), 0) + pores / 10
+  })
 }
 
 pub fn Pocket.pressure(self) -> Int { @air / @volume }
@@ -55,8 +67,17 @@ spec fn Pocket.gained_at_most(self, was: Pocket, rate: Int) -> Bool {
   @volume == was.volume and 60 * (@air - was.air) < rate * @volume + 60
 }
 
+// The pocket's air and a whole second of this leak, less any over the atmosphere's pressure.
+pub spec fn Pocket.air_after_leak(self, rate: Int) -> Int {
+  min(@air + (rate * @volume).ceil_div(60), atmosphere * @volume)
+}
+
 // Air that's over the atmosphere's pressure lifts the bag and escapes.
-fn Pocket.set_air(edit self, air: Int) { @air = min(air, atmosphere * @volume) }
+fn Pocket.set_air(edit self, air: Int) {
+  proved require air >= 0
+
+  @air = min(air, atmosphere * @volume)
+}
 
 // A second's pumping closes an eighth of the gap to the best vacuum that the leaks allow. A
 // pocket that's below that vacuum rises to it only as fast as its leaks let air in.
@@ -97,6 +118,7 @@ fn Pocket.leak(edit self, leak_rate: Int) {
   proved require leak_rate >= 0
   claim @cells == old @cells
   claim @gained_at_most(old self, leak_rate)
+  claim @air == (old self).air_after_leak(leak_rate)
   claim every seconds in 0..420 {
     if (old self).shows_leak(leak_rate, seconds) { @shows_leak(leak_rate, seconds + 1) }
   }
@@ -129,6 +151,24 @@ pub spec fn Air.shows_leaks(self, seconds: Int) -> Bool {
   every pocket in @pockets { pocket.shows_leak(total_leak(@leaks, pocket.cells), seconds) }
 }
 
+// Whether each pocket fills just the room that the resin leaves it.
+pub spec fn Air.fills_room(self, resin: Resin) -> Bool {
+  every pocket in @pockets { pocket.volume == room_in(pocket.cells, resin) }
+}
+
+// Whether this much air is spread evenly through the room that these cells have now, less any over
+// the atmosphere's pressure. So each pocket among them has its share by volume, to the last whole
+// unit, and the rest is in the cells that have been wetted.
+pub spec fn Air.holds(self, air: Int, cells: [Size], resin: Resin) -> Bool {
+  room = room_in(cells, resin)
+  kept = min(air, atmosphere * room)
+  every pocket in @pockets {
+    if room > 0 and pocket.cells.first() is some(first) and cells.has(first) {
+      pocket.air * room <= kept * pocket.volume < (pocket.air + 1) * room
+    }
+  }
+}
+
 // A bag that loses little in seven minutes has only small leaks.
 pub proof fn leaks_are_small(air: Air, loss: Int) {
   require air.shows_leaks(420), loss <= 1_000
@@ -151,7 +191,7 @@ spec fn is_index(pocket_of: [Int?], regions: [List<Size>]) -> Bool {
 pub fn Air.new(grid: Grid, resin: Resin) -> Air {
   proved require resin.pores.size == grid.size()
   claim are_dry_regions(grid, resin, result.regions())
-  claim result.shows_leaks(0)
+  claim result.shows_leaks(0) and result.fills_room(resin)
 
   pockets = regions.find_dry(grid, resin).map(cells => Pocket(cells, resin, atmosphere))
   Air { pocket_of: index_by_cell(grid, pockets), pockets }
@@ -247,6 +287,13 @@ pub fn Air.exchange(edit self, pumped_cells: [Size]) {
     @pockets[index].gained_at_most(was, total_leak(@leaks, was.cells))
   }
 
+  // A pocket that isn't pumped keeps its air, and gains all that its leaks let in.
+  claim every index, was in old @pockets {
+    if not pumped_cells.any(cell => was.cells.has(cell)) {
+      @pockets[index].air == was.air_after_leak(total_leak(@leaks, was.cells))
+    }
+  }
+
   // A leak keeps showing through a test's seven minutes, if the pump is off after the first two.
   claim every seconds in 0..420 {
     if (old self).shows_leaks(seconds) and (seconds < 120 or pumped_cells.is_empty()) {
@@ -275,6 +322,10 @@ pub fn Air.exchange(edit self, pumped_cells: [Size]) {
 pub fn Air.make_way(edit self, grid: Grid, resin: Resin) {
   proved require resin.pores.size == grid.size()
   claim identical(@leaks, old @leaks)
+
+  // No air goes missing, or passes from one pocket to another.
+  claim @fills_room(resin)
+  claim every was in old @pockets { @holds(was.air, was.cells, resin) }
 
   // If the pockets were the dry regions before the resin moved, they are again now.
   claim every was: Resin {

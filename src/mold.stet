@@ -71,12 +71,14 @@ pub type Mold {
 
   // The pockets of air are just the regions of dry cloth.
   claim are_dry_regions(@layout.grid, @resin, @air.regions())
+  claim @air.fills_room(@resin)
 
   // Wet cloth stays wet.
   claim every pub method { only_soaks(old @resin, @resin) }
 
   // So that a new command can't go around the claims on `tick` and `set_valve`, no other method
-  // moves or ages resin, works a valve or passes a test. The mode and the bag have one method each.
+  // moves air, moves or ages resin, works a valve or passes a test. The mode and the bag have one
+  // method each.
   claim every pub method { identical(@layout, old @layout) }
   claim every pub method except [tick] { identical(@resin, old @resin) and @time == old @time }
   claim every pub method except [tick] {
@@ -85,6 +87,7 @@ pub type Mold {
   claim every pub method except [tick] {
     if old @resin_age is not none { @resin_age == old @resin_age }
   }
+  claim every pub method except [tick] { identical(@air.pockets, old @air.pockets) }
   claim every pub method except [set_mode] { @mode == old @mode }
   claim every pub method except [set_leak] { identical(@air.leaks, old @air.leaks) }
   claim every pub method except [tick, set_valve] {
@@ -304,6 +307,15 @@ pub fn Mold.tick(edit self) {
 
   // A closed valve passes nothing, whatever the others are doing.
   claim closed_valves_passed_nothing(old @resin, self)
+
+  // A cut-off region keeps its air, and gains all that its leaks let in, whatever resin does.
+  claim if not old @has_set() {
+    every was in old @air.pockets {
+      if not was.cells.any(cell => has_open_vent(self, cell)) {
+        @air.holds(was.air_after_leak(air.total_leak(@air.leaks, was.cells)), was.cells, @resin)
+      }
+    }
+  }
 
   // Only automatic control opens an inlet, and a later one only if all of its cloth was already
   // full.
