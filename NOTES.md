@@ -15,6 +15,7 @@ None.
 9. Air gets into the bag no faster than its leaks' rates.
 10. A vacuum line's hose and trap stay empty while any cell under it is dry.
 11. Automatic control never opens a cued inlet, or leaves it open, while its sensor is dry.
+12. A cut-off region keeps its air, and its leaks add to it at their full rate, whatever resin does elsewhere. It loses only what stays in cloth as it's wetted, or escapes above the atmosphere's pressure.
 
 They hold whether an inlet or a vent is one cell or a line.
 

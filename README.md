@@ -183,6 +183,10 @@ It sets the valves at the start of each simulated second, before any resin moves
 - Wet cloth stays wet.
 - The resin is mixed only when an inlet first opens. It then ages with the clock until its gel time, and from then on none moves.
 
+**The air**
+- **A cut-off region keeps its air, and its leaks add to it at their full rate, whatever resin does elsewhere.** Each second, that air is spread evenly through the room that the resin leaves in the region's cells. So it loses only the share that stays in cells as they're wetted, and any that's over the atmosphere's pressure. Amounts of air are rounded to a pascal in a microliter.
+- A leak lets in air no faster than its rate, with the pump on or off.
+
 **What callers poll**
 - The islands are exactly the regions with no cell under an open vent.
 - The front is exactly the wet cells that touch dry cloth, and the counts of wet and dry cells are right.
@@ -191,7 +195,7 @@ It sets the valves at the start of each simulated second, before any resin moves
 
 ## What's only tested
 
-- How fast resin and air move, and so the pressures and the times. It's proved that a leak lets in air no faster than its rate, with the pump on or off, but not that it lets in that much. During an infusion, a slow one can show far less (see REVIEWS.md).
+- How fast resin moves and the pump draws air, and so the pressures and the times.
 - When automatic control starts a leak test, when it closes a first inlet whose cells are all dry, and that it keeps that inlet open while no cloth is wet yet.
 - That an open line serves each of its cells, and in order.
 - That no resin strays outside the blade.

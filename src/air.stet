@@ -24,11 +24,17 @@ pub type Pocket {
 }
   claim @volume >= 0 and @air >= 0
 
-fn Pocket.new(take cells: List<Size>, resin: Resin, pressure: Int) -> Pocket {
-  proved require pressure >= 0
-
+// A new pocket is at the atmosphere's pressure.
+fn Pocket.new(take cells: List<Size>, resin: Resin) -> Pocket {
   volume = room_for_air(cells, resin)
-  Pocket { cells, volume, air: pressure * volume }
+  Pocket { cells, volume, air: atmosphere * volume }
+}
+
+// Some of this pocket's cells, with their share of its air. All of them keep all of it.
+fn Pocket.part(self, take cells: List<Size>, resin: Resin) -> Pocket {
+  volume = room_for_air(cells, resin)
+  air = @air.mul_div(volume, @volume, :floor) else panic("a pocket has room for each of its parts")
+  Pocket { cells, volume, air }
 }
 
 // Air has the empty pores, and a tenth more between the fibers. That tenth stays behind when the
@@ -193,7 +199,7 @@ pub fn Air.new(grid: Grid, resin: Resin) -> Air {
   claim are_dry_regions(grid, resin, result.regions())
   claim result.shows_leaks(0) and result.fills_room(resin)
 
-  pockets = regions.find_dry(grid, resin).map(cells => Pocket(cells, resin, atmosphere))
+  pockets = regions.find_dry(grid, resin).map(cells => Pocket(cells, resin))
   Air { pocket_of: index_by_cell(grid, pockets), pockets }
 }
 
@@ -353,8 +359,8 @@ pub fn Air.make_way(edit self, grid: Grid, resin: Resin) {
   }
 
   pockets = regions.find_dry(grid, resin).map(cells => {
-    pressure = @pressure_at(cells[0]) else panic("wet cloth never dries out")
-    Pocket(cells, resin, pressure)
+    index = @pocket_of[cells[0]] else panic("wet cloth never dries out")
+    @pockets[index].part(cells, resin)
   })
 
   @pocket_of = index_by_cell(grid, pockets)

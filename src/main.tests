@@ -513,7 +513,7 @@ test "a cued inlet opens a second after resin reaches its sensor, and the panel 
     step_to("cued", 1_376)
     expect send("a", "status cued").ends_with(" wet=24 dry=0 islands=0")
     expect send("a", "resin cued")
-      .starts_with("ok drawn=9548550 cloth=8463506 hoses=1085044 traps=0 ")
+      .starts_with("ok drawn=9548551 cloth=8463506 hoses=1085045 traps=0 ")
     step_to("cued", 1_377)
     expect send("a", "valves cued").count("valve=closed") == 3
   })
@@ -534,7 +534,7 @@ test "a line and a point that share a sensor open together" {
     step_to("shared", 1_297)
     expect status_field("shared", "dry") == "0"
     expect send("a", "resin shared")
-      .starts_with("ok drawn=10779620 cloth=8644346 hoses=2135274 traps=0 ")
+      .starts_with("ok drawn=10779621 cloth=8644347 hoses=2135274 traps=0 ")
   })
 }
 

@@ -69,12 +69,12 @@ test "the island is squeezed, but is still there when the resin sets" {
     == "ok time=3420 pace=0 mode=manual phase=set test=passed loss=0 pressure=92894 wet=31 dry=3 islands=1"
   expect write(mold, :map) == "ok 3\n!##########_\n!###########\n!##########_"
   expect write(mold, :resin)
-    == "ok drawn=25780520 cloth=15490615 hoses=1000000 traps=9289905 age=3000 viscosity=-"
+    == "ok drawn=25780254 cloth=15490334 hoses=1000000 traps=9289920 age=3000 viscosity=-"
   expect write(mold, :valves).lines() == [
     "ok 3",
     "name=root x=0 y=1 cloth=dry kind=inlet valve=closed hose=0",
     "name=mid x=7 y=1 cloth=wet kind=inlet valve=open hose=500000",
-    "name=tip x=11 y=1 cloth=wet kind=vent valve=open hose=500000 trap=9289905",
+    "name=tip x=11 y=1 cloth=wet kind=vent valve=open hose=500000 trap=9289920",
   ]
 }
 
