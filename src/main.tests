@@ -558,6 +558,57 @@ test "an inlet stays closed if resin can't reach its sensor" {
   })
 }
 
+// ## Handing over
+
+// Makes a mold that has passed its test, and opens `mid` for these seconds.
+fn start_at_mid(mold: Str, layout: Str, seconds: Int) {
+  send_all([create_request(mold, layout), "test {mold}", "step {mold} 420"])
+  send_all(["open {mold} mid", "step {mold} {seconds}"])
+}
+
+test "auto is refused while it would close every inlet, and the operator may try again later" {
+  with_server(() => {
+    start_at_mid("m", cued_panel, 30)
+    before = Report.all.map(report => send("a", "{report.name} m"))
+    expect outcome("a", "auto m") == "would_stall"
+    expect Report.all.map(report => send("a", "{report.name} m")) == before
+    expect status_field("m", "mode") == "manual" and item("valves m", 1).contains(" valve=open ")
+
+    send_all(["step m 150"])
+    expect item("valves m", 0).contains(" cloth=wet ")
+    send_all(["auto m", "step m 1"])
+    expect item("valves m", 0).contains(" valve=open ")
+    expect item("valves m", 1).contains(" valve=closed ")
+  })
+}
+
+test "auto is accepted while no cloth is wet, once all of it is, and once the resin has set" {
+  with_server(() => {
+    start_at_mid("early", cued_panel, 5)
+    expect status_field("early", "wet") == "0"
+    send_all(["auto early", "step early 3600"])
+    expect send("a", "status early").contains(" wet=24 dry=0 ")
+    send_all(["manual early", "auto early"])
+
+    start_at_mid("late", cued_panel, 30)
+    send_all(["close late mid", "step late 14400"])
+    expect status_field("late", "phase") == "set" and status_field("late", "wet") == "1"
+    send_all(["auto late"])
+  })
+}
+
+test "auto is refused until all of a later line is wet" {
+  with_server(() => {
+    start_at_mid("m", panel.replace("inlet mid 2 0", "inlet mid 4 0 2 2"), 9)
+    expect status_field("m", "wet") == "1" and item("route m mid", 2).ends_with("cloth=wet")
+    expect outcome("a", "auto m") == "would_stall"
+
+    send_all(["step m 21"])
+    expect item("valves m", 1).contains(" cloth=wet ")
+    send_all(["auto m"])
+  })
+}
+
 // ## Pressures
 
 fn pressure_of(mold: Str, sensor: Int) -> Int {
