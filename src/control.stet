@@ -1,6 +1,6 @@
 // Automatic control's policy: which valves it wants open, given where the resin is.
 import ./layout { Layout }
-import ./resin { Resin, wet_at }
+import ./resin { Resin, has_wet }
 
 // A later inlet waits for resin to reach all of its cells, and its sensor too if it has a cue. The
 // first starts the infusion, and wets its own cells unevenly, so one of them is enough. If an
@@ -18,7 +18,7 @@ pub fn wants_inlet_open(layout: Layout, resin: Resin, inlet: Int) -> Bool {
 pub fn wants_vent_open(resin: Resin, vent: Int) -> Bool { resin.traps[vent] == 0 }
 
 fn has_wet_cloth(resin: Resin) -> Bool {
-  claim result == any cell in 0..resin.pores.size { wet_at(resin, cell) }
+  claim result == has_wet(resin)
 
   for cell in 0..resin.cloth.size {
     if resin.is_wet(cell) { return true }

@@ -3,7 +3,7 @@
 import ./air { Air, atmosphere, full_vacuum }
 import ./grid { touches }
 import ./layout { Layout }
-import ./resin { Resin, only_soaks, wet_at }
+import ./resin { Resin, has_wet, only_soaks, wet_at }
 
 // How freely the resin flows, in thousandths of how it did when fresh.
 const fresh = 1_000
@@ -48,6 +48,10 @@ pub fn feed(edit resin: Resin, air: Air, inlet: Int, cells: [Size], fluidity: Fl
     other == inlet or resin.inlet_hoses.get(other) == (old resin).inlet_hoses.get(other)
   }
 
+  claim every cell in 0..resin.pores.size {
+    cells.any(each => each == cell) or resin.cloth[cell] == (old resin).cloth[cell]
+  }
+
   for cell in cells {
     drop = atmosphere - pressure(resin, air, cell)
     if drop <= 0 { continue }
@@ -62,7 +66,8 @@ pub fn spread(edit resin: Resin, air: Air, layout: Layout, fluidity: Fluidity) {
   claim resin.inlet_hoses == old resin.inlet_hoses
   claim resin.vent_hoses == old resin.vent_hoses and resin.traps == old resin.traps
 
-  // Resin gets to a cell only from one beside it.
+  // Resin gets to a cell only from a wet one beside it.
+  claim has_wet(old resin) or identical(resin, old resin)
   claim before Resin.seep(_, from, to, _) { touches(layout.grid, from, to) }
 
   grid = layout.grid

@@ -7,7 +7,7 @@ import ./layout { Fitting, Layout }
 import ./leak_test { LeakTest }
 import ./refusal { Refusal }
 import ./regions { are_dry_regions }
-import ./resin { Resin, dry_at, only_soaks, wet_at }
+import ./resin { Resin, dry_at, has_wet, only_soaks, wet_at }
 
 pub type Mode = manual | auto
 
@@ -72,6 +72,9 @@ pub type Mold {
   // The pockets of air are just the regions of dry cloth.
   claim are_dry_regions(@layout.grid, @resin, @air.regions())
   claim @air.fills_room(@resin)
+
+  // Automatic control is never in charge of an infusion that it can't carry on.
+  claim if @mode is :auto { not stalls(self) }
 
   // Wet cloth stays wet.
   claim every pub method { only_soaks(old @resin, @resin) }
@@ -353,6 +356,14 @@ pub fn Mold.tick(edit self) {
     }
   }
 
+  // Once an infusion has begun, it leaves an inlet open for as long as there's cloth to wet.
+  claim if old (@mode is :auto
+      and @resin_age is not none
+      and not @has_set()
+      and not @is_all_wet()) {
+    @inlet_is_open.has(true)
+  }
+
   // It starts the infusion on cloth that's all dry, and closes every valve once it's all wet.
   claim if old (@mode is :auto
       and @leak_test is :passed(_)
@@ -422,6 +433,16 @@ spec fn awaits_cue(mold: Mold, inlet: Int) -> Bool {
     and not wet_at(mold.resin, sensor.cells[0])
 }
 
+// Whether an infusion is partway through, with no inlet that automatic control may hold open.
+spec fn stalls(mold: Mold) -> Bool {
+  (mold.resin_age else 0) < mold.layout.gel_time
+    and has_wet(mold.resin)
+    and (any cell in 0..mold.resin.pores.size { dry_at(mold.resin, cell) })
+    and every inlet in 0..mold.layout.inlets.size {
+      not was_reached(mold, inlet) or awaits_cue(mold, inlet)
+    }
+}
+
 // A failed test is left for an operator, since another would fail too until the bag is patched.
 fn Mold.run_control(edit self) {
   // This keeps the proofs of `tick` short.
@@ -461,6 +482,11 @@ fn Mold.advance_leak_test(edit self) {
 }
 
 fn Mold.move_resin(edit self) {
+  // So under automatic control, the first cloth to be wetted is under the first inlet.
+  proved require if @mode is :auto and not has_wet(@resin) {
+    every inlet in 1..@inlet_is_open.size { not @inlet_is_open[inlet] }
+  }
+
   // These keep the proofs of `tick` short.
   claim if old @resin_age is some(age) { @resin_age == age + 1 } else { identical(self, old self) }
   claim identical(self, Mold { ..old self, resin: @resin, air: @air, resin_age: @resin_age })
@@ -480,19 +506,42 @@ fn Mold.move_resin(edit self) {
 
   age = @resin_age else return
   fluidity = flow.fluidity(age, @layout.gel_time)
+  spec is_starting = @mode is :auto and not has_wet(@resin)
   for index, inlet in @layout.inlets {
+    invariant if is_starting {
+      every cell in 0..@resin.pores.size {
+        if wet_at(@resin, cell) { @layout.inlets[0].cells.any(each => each == cell) }
+      }
+    }
+
     if @inlet_is_open[index] { flow.feed(edit @resin, @air, index, inlet.cells, fluidity) }
   }
 
+  spec fed = @resin
   flow.spread(edit @resin, @air, @layout, fluidity)
   for index, vent in @layout.vents {
-    invariant only_soaks(old @resin, @resin)
+    invariant only_soaks(old @resin, @resin) and only_soaks(fed, @resin)
+    invariant has_wet(fed) or identical(@resin, fed)
 
     if @vent_is_open[index] { flow.drain(edit @resin, index, vent.cells, fluidity) }
   }
 
   @air.make_way(@layout.grid, @resin)
   @resin_age = age + 1
+  prove if is_starting and has_wet(fed) {
+    any cell in @layout.inlets[0].cells { wet_at(fed, cell) }
+  }
+
+  prove if is_starting and has_wet(@resin) { was_reached(self, 0) and not awaits_cue(self, 0) }
+  prove every inlet in 0..@layout.inlets.size {
+    if was_reached(old self, inlet) { was_reached(self, inlet) }
+  }
+
+  prove every inlet in 0..@layout.inlets.size {
+    if awaits_cue(self, inlet) { awaits_cue(old self, inlet) }
+  }
+
+  prove if has_wet(old @resin) and stalls(self) { stalls(old self) }
 }
 
 spec fn is_under(valves: [Fitting], index: Int, cell: Int) -> Bool {

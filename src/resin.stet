@@ -38,6 +38,10 @@ pub spec fn dry_at(resin: Resin, cell: Int) -> Bool {
   0 <= cell < resin.pores.size and resin.cloth[cell] < resin.pores[cell]
 }
 
+pub spec fn has_wet(resin: Resin) -> Bool {
+  any cell in 0..resin.pores.size { wet_at(resin, cell) }
+}
+
 // No resin has left the pores of any cell.
 pub spec fn only_soaks(was: Resin, now: Resin) -> Bool {
   now.pores == was.pores
