@@ -16,6 +16,7 @@ None.
 10. A vacuum line's hose and trap stay empty while any cell under it is dry.
 11. Automatic control never opens a cued inlet, or leaves it open, while its sensor is dry.
 12. A cut-off region keeps its air, and its leaks add to it at their full rate, whatever resin does elsewhere. It loses only what stays in cloth as it's wetted, or escapes above the atmosphere's pressure.
+13. Once an infusion has begun, each second under automatic control leaves an inlet open, until all of the cloth is wet or the resin sets.
 
 They hold whether an inlet or a vent is one cell or a line.
 
@@ -41,7 +42,7 @@ The rest:
 - A `step` that's cut short, by a shutdown (`err stopping`) or the mold's removal (`err no_mold`), is the exception to rule 6: the seconds that it had run aren't undone. One whose client disconnects runs to its end.
 - A paced mold advances once in each real second. If the server can't keep up, it runs slowly and doesn't catch up later.
 - After a failed test, automatic control waits. It tests again when the bag is punctured or patched, or an operator sends `test`.
-- When automatic control takes over, it closes any later inlet that has a dry cell or is cued to a dry sensor, and reopens any vent whose trap is empty. If some cloth is already wet, the first inlet is closed until resin has reached one of its cells. That can leave every inlet closed, and the infusion then stalls until an operator opens one.
+- When automatic control takes over, it closes any later inlet that has a dry cell or is cued to a dry sensor, and reopens any vent whose trap is empty. If some cloth is already wet, the first inlet is closed until resin has reached one of its cells. If that would leave every inlet closed, `auto` is refused.
 - Automatic control never opens a later inlet that has a cell, or its cue's sensor, on a piece of cloth that resin can't reach. A piece with no vent fails the leak test.
 - Cells that touch only at a corner pass neither resin nor air, even under one line, and a vent draws no air at a cell that's wet.
 - A leak's rate is the same in a region of any size. A second `leak` in the same cell replaces its rate, and voids a test only if the rate is different.

@@ -126,6 +126,8 @@ A mold has at most 16,384 cells, 256 on a side, and 64 each of inlets, vents and
 
 Automatic control runs the leak test, and then holds the first inlet open when any of its cells is wet, or no cloth is wet at all. It holds each other inlet open only when all of its cells are wet, and its sensor too if it has a cue. So a cue can delay an inlet, but never opens one over dry cloth. It closes a vent when resin shows in its trap, and every valve when all of the cloth is wet. It acts only as time passes, so step the mold or give it a pace. In manual mode a cue does nothing.
 
+`auto` gets `err would_stall` if some cloth is wet, some is dry, the resin hasn't set, and automatic control would hold no inlet open with the cloth as it is now. The operator keeps the valves, and may try again later.
+
 ### Polling it
 
 | Request | The reply |
@@ -170,7 +172,9 @@ It sets the valves at the start of each simulated second, before any resin moves
 - **It opens a later inlet, or leaves one open, only if every cell under it is wet.**
 - **It never opens a cued inlet, or leaves one open, while its sensor is dry.**
 - Once any cloth is wet, it opens the first inlet only if one of that inlet's cells is.
-- After a pass it starts the infusion. It may not finish it: on taking over from an operator, it can close every inlet.
+- After a pass it starts the infusion.
+- **Once an infusion has begun, each second leaves an inlet open, until all of the cloth is wet or the resin sets.** That doesn't promise that resin from that inlet can reach the dry cloth, or will in time.
+- `auto` is refused exactly when some cloth is wet, some is dry, the resin hasn't set, and these rules would hold no inlet open. `manual` never is.
 - From a pass until all of the cloth is wet, it keeps the first inlet open if any of its cells is wet. It keeps a later one open if all of its cells are, and its cue's sensor too if it has one.
 - Until all of the cloth is wet, it keeps open just the vents whose traps are empty. Then it closes every valve.
 - An operator can't work a valve while it's in charge. In manual mode, a valve moves only when a command names it.
@@ -191,12 +195,12 @@ It sets the valves at the start of each simulated second, before any resin moves
 - The islands are exactly the regions with no cell under an open vent.
 - The front is exactly the wet cells that touch dry cloth, and the counts of wet and dry cells are right.
 
-**Refusals.** A refused `test`, `leak`, `patch`, `open` or `close` leaves the mold as it was. For the other commands, that's only tested.
+**Refusals.** A refused `test`, `leak`, `patch`, `open`, `close` or `auto` leaves the mold as it was. For the other commands, that's only tested.
 
 ## What's only tested
 
 - How fast resin moves and the pump draws air, and so the pressures and the times.
-- When automatic control starts a leak test, when it closes a first inlet whose cells are all dry, and that it keeps that inlet open while no cloth is wet yet.
+- When automatic control starts a leak test, and when it closes a first inlet whose cells are all dry.
 - That an open line serves each of its cells, and in order.
 - That no resin strays outside the blade.
 - The text of each reply, an island's bounds and a sensor's arrival time. The listings are compared with a plain model on random molds, with lines and without.

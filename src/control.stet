@@ -13,6 +13,14 @@ pub fn wants_inlet_open(layout: Layout, resin: Resin, inlet: Int) -> Bool {
   cells.any(cell => resin.is_wet(cell)) or not has_wet_cloth(resin)
 }
 
+pub fn wants_any_inlet_open(layout: Layout, resin: Resin) -> Bool {
+  for inlet in 0..layout.inlets.size {
+    if wants_inlet_open(layout, resin, inlet) { return true }
+  }
+
+  false
+}
+
 // A vent that has begun to fill its trap only wastes resin. Closing it also lets the pressure build
 // up, which squeezes out the last small pockets.
 pub fn wants_vent_open(resin: Resin, vent: Int) -> Bool { resin.traps[vent] == 0 }

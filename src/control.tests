@@ -110,8 +110,9 @@ test "automatic control closes a vent once resin shows in its trap" {
 }
 
 // The thick cells take the longest to wet.
-fn two_lines() -> Mold {
-  Mold(layout_of("{"row 2 2 20;".repeat(4)}inlet first 0 0 2 0;inlet second 0 1 2 1;vent out 2 3"))
+fn two_lines(more: Str = "") -> Mold {
+  fittings = "inlet first 0 0 2 0;inlet second 0 1 2 1;vent out 2 3;{more}"
+  Mold(layout_of("row 2 2 20;".repeat(4) + fittings))
 }
 
 test "the first line stays open while it's partly wet, and a later one waits to be all wet" {
@@ -131,7 +132,7 @@ test "the first line stays open while it's partly wet, and a later one waits to 
 }
 
 test "on taking over, it closes a later line that's partly wet, and a first that's all dry" {
-  var mold = two_lines()
+  var mold = two_lines("inlet third 2 1")
   mold.start_leak_test()
   run(edit mold, 420)
   mold.set_valve("second", true)
@@ -141,7 +142,7 @@ test "on taking over, it closes a later line that's partly wet, and a first that
   mold.set_valve("first", true)
   mold.set_mode(:auto)
   mold.tick()
-  expect mold.inlet_is_open == [false, false]
+  expect mold.inlet_is_open == [false, false, true]
 }
 
 // ## Cues
@@ -166,8 +167,8 @@ test "a cued inlet waits for its sensor and its own cells, whichever resin gets 
   expect mold.inlet_is_open == [true, true]
 }
 
-test "on taking over, it holds a cued inlet open only if its sensor is wet, even if no other is" {
-  for (sensor_x, is_open) in [(3, true), (6, false)] {
+test "with only a cued inlet wet, it takes over just if that inlet's sensor is wet too" {
+  for (sensor_x, is_accepted) in [(3, true), (6, false)] {
     var mold = cued_strip("3 0", sensor_x)
     mold.start_leak_test()
     run(edit mold, 420)
@@ -176,9 +177,13 @@ test "on taking over, it holds a cued inlet open only if its sensor is wet, even
     expect mold.resin.is_wet(3) and mold.inlet_is_open == [false, true]
 
     mold.set_valve("later", each(false, true))
-    mold.set_mode(:auto)
-    mold.tick()
-    expect mold.inlet_is_open == [false, is_open]
+    if is_accepted {
+      mold.set_mode(:auto)
+      mold.tick()
+      expect mold.inlet_is_open == [false, true]
+    } else {
+      expect mold.set_mode(:auto) fails :would_stall
+    }
   }
 }
 

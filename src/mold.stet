@@ -197,9 +197,22 @@ spec fn is_on_front(mold: Mold, cell: Int) -> Bool {
 // ## What an operator does
 
 pub fn Mold.set_mode(edit self, mode: Mode) {
-  claim identical(self, Mold { ..old self, mode })
+  claim fails == (mode is :auto and stalls(old self))
+  claim if succeeds {
+    identical(self, Mold { ..old self, mode })
+  } else {
+    identical(self, old self)
+  }
 
+  if mode is :auto and @would_stall() { fail Refusal.would_stall }
   @mode = mode
+}
+
+// Automatic control always wants the first inlet open while no cloth is wet.
+fn Mold.would_stall(self) -> Bool {
+  claim result == stalls(self)
+
+  not @has_set() and not @is_all_wet() and not control.wants_any_inlet_open(@layout, @resin)
 }
 
 pub fn Mold.start_leak_test(edit self) {

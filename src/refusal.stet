@@ -17,6 +17,7 @@ pub table Refusal | message: Str {
   no_valve        | "the mold has no such inlet or vent"
   untested        | "no inlet opens until the leak test has passed"
   automatic       | "automatic control has the valves"
+  would_stall     | "automatic control would hold no inlet open"
   mixed           | "the leak test can't be run once an inlet has opened"
   set             | "the resin has set"
   testing         | "a leak test is already running"

@@ -234,7 +234,7 @@ fn wet_inlet_and_cue(mold: Mold, inlet: Int) -> (Bool, Bool) {
 test "whatever was done to whatever mold, a later inlet opens just when it and its cue are wet" {
   set_time_limit(120s)
   has_lines = each(false, true)
-  var seen = Map<(Bool, Bool), Int>()
+  var seen = Map<(Bool, Bool), Int>(), refused_count = 0
   for seed in 0..40 {
     var rng = random.new(seed)
     cues = ["cue v2 s", "cue v1 t;cue v2 s", "cue v2 t;cue v1 t"][seed % 3]
@@ -247,8 +247,17 @@ test "whatever was done to whatever mold, a later inlet opens just when it and i
       if mold.has_set() or mold.is_all_wet() { break }
 
       var taken_over = copy mold
+      if number(write(mold, :status), "wet") > 0
+          and route_of(mold, items(mold, :valves)[0]).all(cell => cell.ends_with("cloth=dry"))
+          and [1, 2].all(inlet => wet_inlet_and_cue(mold, inlet) != (true, true)) {
+        expect taken_over.set_mode(:auto) fails :would_stall
+        refused_count += 1
+        continue
+      }
+
       taken_over.set_mode(:auto)
       taken_over.tick()
+      expect taken_over.inlet_is_open.has(true) == (mold.leak_test is :passed(_))
       for inlet in [1, 2] {
         state = wet_inlet_and_cue(mold, inlet)
         expect taken_over.inlet_is_open[inlet] == (state == (true, true))
@@ -259,6 +268,7 @@ test "whatever was done to whatever mold, a later inlet opens just when it and i
 
   // Resin has to have reached a cued inlet and its sensor in both orders.
   expect seen.size == 4 and seen.all((_, count) => count >= 10)
+  expect refused_count >= 5
 }
 
 // ## A plain model of the listings
