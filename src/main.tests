@@ -630,6 +630,40 @@ test "a slow leak lets in all of its air while resin is wetting another piece of
   })
 }
 
+test "a sensor reads no lower than the air ahead of it, as resin arrives or afterwards" {
+  set_time_limit(120s)
+  height = each(1, 3)
+  y = height / 2
+  layout = "{sheet(12, height)}inlet a 0 0 0 {height - 1};vent v 11 0"
+    + ";sensor s 9 {y};sensor ahead 10 {y}"
+  with_server(() => {
+    send_all([create_request("m", layout), "test m", "step m 420", "close m v", "open m a"])
+    for _ in 420..2_400 {
+      send_all(["step m 1"])
+      if item("sensors m", 1).contains(" cloth=dry ") {
+        expect pressure_of("m", 0) >= pressure_of("m", 1)
+      }
+    }
+
+    arrived = item("sensors m", 0).cut_last('=').1?.to_int() else panic("resin didn't arrive")
+    expect 1_860 <= arrived <= 1_880
+  })
+}
+
+test "the last cell to be wetted reads the air that it displaced, and later falls to a vacuum" {
+  with_server(() => {
+    send_all([create_request("m", "row 4 4 4 4;inlet a 0 0;vent v 3 0;sensor s 3 0"), "test m"])
+    send_all(["step m 420", "open m a", "leak m 3 0 10000", "step m 315"])
+    expect item("map m", 0) == "###."
+
+    send_all(["step m 1"])
+    expect item("sensors m", 0).ends_with(" arrived=736") and pressure_of("m", 0) > 75_000
+
+    send_all(["close m a", "step m 1800"])
+    expect pressure_of("m", 0) < 11_000
+  })
+}
+
 // ## The server against molds that the test holds
 
 const patchwork =
