@@ -194,6 +194,16 @@ spec fn is_on_front(mold: Mold, cell: Int) -> Bool {
   }
 }
 
+// What a sensor in this cell reads.
+pub fn Mold.sensor_pressure(self, cell: Size) -> Int {
+  // It's never lower than the air in a dry cell beside it.
+  claim every pocket in @air.pockets {
+    if pocket.cells.any(near => touches(@layout.grid, cell, near)) { result >= pocket.reading() }
+  }
+
+  flow.pressure(@resin, @air, cell)
+}
+
 // ## What an operator does
 
 pub fn Mold.set_mode(edit self, mode: Mode) {

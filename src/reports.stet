@@ -129,7 +129,7 @@ fn valve_field(is_open: Bool) -> Str {
 fn sensors(mold: Mold) -> List<Text> {
   var lines = List<Text>()
   for index, sensor in mold.layout.sensors {
-    pressure = flow.pressure(mold.resin, mold.air, sensor.cells[0])
+    pressure = mold.sensor_pressure(sensor.cells[0])
     arrived = or_dash(mold.arrivals[index])
     lines.push("{fitting_fields(mold, sensor)} pressure={pressure} arrived={arrived}")
   }
