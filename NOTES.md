@@ -17,6 +17,7 @@ None.
 11. Automatic control never opens a cued inlet, or leaves it open, while its sensor is dry.
 12. A cut-off region keeps its air, and its leaks add to it at their full rate, whatever resin does elsewhere. It loses only what stays in cloth as it's wetted, or escapes above the atmosphere's pressure.
 13. Once an infusion has begun, each second under automatic control leaves an inlet open, until all of the cloth is wet or the resin sets.
+14. A wet sensor never reads lower than the air in a dry cell beside it.
 
 They hold whether an inlet or a vent is one cell or a line.
 
@@ -45,6 +46,7 @@ The rest:
 - When automatic control takes over, it closes any later inlet that has a dry cell or is cued to a dry sensor, and reopens any vent whose trap is empty. If some cloth is already wet, the first inlet is closed until resin has reached one of its cells. If that would leave every inlet closed, `auto` is refused.
 - Automatic control never opens a later inlet that has a cell, or its cue's sensor, on a piece of cloth that resin can't reach. A piece with no vent fails the leak test.
 - Cells that touch only at a corner pass neither resin nor air, even under one line, and a vent draws no air at a cell that's wet.
+- The air that resin displaced is measured after that second's leaks, pumping and squeezing. A sensor that's wetted in the last second before the resin sets keeps that reading.
 - A leak's rate is the same in a region of any size. A second `leak` in the same cell replaces its rate, and voids a test only if the rate is different.
 - The pump holds a leaking region short of a full vacuum by five minutes' worth of its leaks. After a puncture, the pressure rises to that at the leaks' own rate.
 - Once the resin has set, valves and leaks can't be changed, and only the clock moves.

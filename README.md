@@ -146,6 +146,12 @@ Automatic control runs the leak test, and then holds the first inlet open when a
 
 Resin flows between neighboring cells by Darcy's law, more slowly in thick cloth and as it ages. Air moves only through dry cloth, so a region that's cut off keeps its air, and shrinks only until that air pushes back as hard as the resin. A very small one disappears. The constants are plausible, and aren't calibrated to a real resin or cloth. The largest mold runs about 2,000 simulated seconds in a real one.
 
+A dry sensor reads its region's air. A wet one reads the highest of its resin's pressure, the air in any dry cell that shares a side with it, and, in the second that it's wetted, the air that the resin displaced.
+
+Some dip remains behind the front, because the resin in a newly wet cell starts from a full vacuum and draws on its neighbors as it builds up. A wet sensor with no dry cell beside it shows that dip, which is deeper the poorer the vacuum is:
+- One cell behind the front, it can read lower than the air ahead. On a strip of 4 mm cloth with that air at 50,000 Pa, it fell to 43,000 and was too low for 20 seconds. At 92,000 it fell to 66,000, for four and a half minutes.
+- Where the last cell of a region is wetted, it can fall almost to a full vacuum in the next second, and then climbs back.
+
 A line has one valve, and one hose that holds half a liter for each of its cells. Each second it serves its cells in order. A feed line draws at each as an inlet there would, and no resin reaches the cloth until its hose is full. A vacuum line pumps every dry region that has one of its cells. Its membrane passes no resin until all of them are wet, and from then on it drains each into one trap.
 
 The model leaves out what happens inside a line:
@@ -194,6 +200,7 @@ It sets the valves at the start of each simulated second, before any resin moves
 **What callers poll**
 - The islands are exactly the regions with no cell under an open vent.
 - The front is exactly the wet cells that touch dry cloth, and the counts of wet and dry cells are right.
+- **A sensor never reads lower than the air in a dry cell beside it.**
 
 **Refusals.** A refused `test`, `leak`, `patch`, `open`, `close` or `auto` leaves the mold as it was. For the other commands, that's only tested.
 
@@ -201,6 +208,7 @@ It sets the valves at the start of each simulated second, before any resin moves
 
 - How fast resin moves and the pump draws air, and so the pressures and the times.
 - When automatic control starts a leak test, and when it closes a first inlet whose cells are all dry.
+- That a sensor reads the displaced air in the second that it's wetted, and that it falls again with the pressure.
 - That an open line serves each of its cells, and in order.
 - That no resin strays outside the blade.
 - The text of each reply, an island's bounds and a sensor's arrival time. The listings are compared with a plain model on random molds, with lines and without.

@@ -2,7 +2,7 @@
 // open vent is pumped down, and any other is squeezed by the resin until it pushes back as hard.
 import ./grid { Grid }
 import ./regions { are_dry_regions }
-import ./resin { Resin, only_soaks }
+import ./resin { Resin, only_soaks, wet_at }
 
 // Pressures are absolute, in pascals.
 pub const atmosphere = 100_000
@@ -137,6 +137,9 @@ pub type Air {
   pub readonly pockets: List<Pocket>,
   pub readonly leaks: Map<Int, LeakRate> = Map(),  // By cell. Resin plugs a leak by wetting it.
   pocket_of: List<Int?>,                           // Each dry cell's place in `pockets`.
+
+  // The cells that were wetted when resin last moved, and the pressure of the air that each held.
+  pub readonly displaced: Map<Int, Int> = Map(),
 }
   claim is_index(@pocket_of, @regions())
   claim every method except [make_way] { @regions() == old @regions() }
@@ -345,7 +348,8 @@ pub fn Air.make_way(edit self, grid: Grid, resin: Resin) {
     pocket.set_air(pocket.air)
   }
 
-  if not @pockets.any(pocket => pocket.cells.any(cell => resin.is_wet(cell))) {
+  @displaced = wetted_cells(@pockets, resin)
+  if @displaced.is_empty() {
     prove @regions() == old @regions()
     prove every was: Resin {
       if only_soaks(was, resin) and are_dry_regions(grid, was, @regions()) {
@@ -365,4 +369,20 @@ pub fn Air.make_way(edit self, grid: Grid, resin: Resin) {
 
   @pocket_of = index_by_cell(grid, pockets)
   @pockets = pockets
+}
+
+// Returns each wet cell of these pockets, with its pocket's pressure.
+fn wetted_cells(pockets: [Pocket], resin: Resin) -> Map<Int, Int> {
+  claim every pocket in pockets {
+    every cell in pocket.cells { result.has(cell) == wet_at(resin, cell) }
+  }
+
+  var pressures = Map<Int, Int>()
+  for pocket in pockets {
+    for cell in pocket.cells {
+      if resin.is_wet(cell) { pressures[cell] = pocket.pressure() }
+    }
+  }
+
+  pressures
 }

@@ -49,6 +49,7 @@ test "a pocket that resin cuts off is out of the pump's reach" {
 
   // The wetted cell squeezed 550 mL of air into 450.
   expect air.pressure_at(0) == 12_222 and air.pressure_at(4) == 12_222
+  expect air.displaced == Map.of_pairs([(2, 12_222)])
 
   run(edit air, 120, [4])
   expect air.pressure_at(0) == 12_222 and air.pressure_at(4) == full_vacuum

@@ -194,14 +194,21 @@ spec fn is_on_front(mold: Mold, cell: Int) -> Bool {
   }
 }
 
-// What a sensor in this cell reads.
+// What a sensor in this cell reads. A newly wet cell has no surplus yet, so its own pressure starts
+// from a full vacuum, but resin that's pushing air back is at no less than that air's.
 pub fn Mold.sensor_pressure(self, cell: Size) -> Int {
   // It's never lower than the air in a dry cell beside it.
   claim every pocket in @air.pockets {
     if pocket.cells.any(near => touches(@layout.grid, cell, near)) { result >= pocket.reading() }
   }
 
-  flow.pressure(@resin, @air, cell)
+  var highest = flow.pressure(@resin, @air, cell)
+  if @air.displaced.get(cell) is some(pressure) { highest = max(highest, pressure) }
+  @layout.grid.each_neighbor(cell, neighbor => {
+    if @air.pressure_at(neighbor) is some(pressure) { highest = max(highest, pressure) }
+  })
+
+  highest
 }
 
 // ## What an operator does

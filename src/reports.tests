@@ -454,7 +454,7 @@ fn plain_resin_pressure(mold: Mold, cell: Int) -> Int {
 test "in whatever mold, a wet sensor reads its resin, the air beside it or the air it displaced" {
   set_time_limit(120s)
   var arrival_count = 0, held_up_count = 0
-  for seed in 0..30 {
+  for seed in 0..60 {
     var rng = random.new(seed)
     var mold = random_mold(edit rng, true, ["sensor s", "sensor t", "sensor u"])
     mold.start_leak_test()
