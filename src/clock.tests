@@ -117,3 +117,18 @@ test "however the server stalls, a mold advances just once in each real second t
     }
   }, keep_pace)
 }
+
+test "a mold that's slowed down partway through a second doesn't run on at its old pace" {
+  create("blade")
+  set_pace("blade", 3_600)
+  tasks.cancel_when(() => {
+    _ = tasks.sleep(1s)
+    wait_for_first_batch("blade")
+    set_pace("blade", 1)
+    slowed_at = time_of("blade")
+    expect slowed_at < 3_600
+
+    _ = tasks.sleep(1500ms)
+    expect time_of("blade") == slowed_at + 1
+  }, keep_pace)
+}

@@ -168,6 +168,26 @@ fn watch(edit client: Connection, mold: Str, time: Int) {
   panic("the clock of {mold} is stuck")
 }
 
+// The largest mold takes most of a real second over a pace of 3,600, and is slowed partway through.
+fn slow_down_largest(edit client: Connection) {
+  layout = "row{" 2".repeat(256)}\n".repeat(64) + "inlet a 0 0 0 63\nvent v 255 0\ngel 3000\n"
+  for line in ["create m\n{layout}end", "auto m", "step m 420", "pace m 3600"] {
+    _ = ask(edit client, line)
+  }
+
+  watch(edit client, "m", 420)
+  _ = ask(edit client, "pace m 1")
+  start = Clock.monotonic()
+  first = number(ask(edit client, "status m"), "time")
+  _ = tasks.sleep(1s)
+  second = number(ask(edit client, "status m"), "time")
+
+  // That's at most 2, unless this machine has held the script up.
+  most = (Clock.monotonic() - start).seconds() + 1
+  check(second - first <= most, "a slowed mold ran from {first} to {second}")
+  _ = ask(edit client, "remove m")
+}
+
 fn main() {
   program = Env.get("PROGRAM") else panic("PROGRAM isn't set")
   port = settings.port("PORT") else panic("PORT isn't set")
@@ -184,6 +204,7 @@ fn main() {
   infuse_most_cues(edit client)
   infuse_beside_other_piece(edit client)
   infuse_largest_sealed(edit client)
+  slow_down_largest(edit client)
 
   // Give the server more than it can keep up with. It still has to answer, and run a small mold.
   second_socket = net.connect("127.0.0.1", port)
