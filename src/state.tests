@@ -44,3 +44,39 @@ test "time that a mold was owed is dropped at the next beat, or when its clock i
   state.pace_batch("blade")
   expect state.mold("blade").time == 10
 }
+
+table Speed | pace: Pace {
+  stopped   | 0
+  slow      | 1
+  brisk     | 1_500
+  fastest   | 3_600
+}
+
+type Event = set_pace(Speed) | beat | batch
+type Events = List<Event> where it.size <= 24
+
+// A batch of this mold is about 1,000 seconds, so a pace can change while a beat is partly run.
+test "whenever a mold is slowed down, it runs no faster than that from then on" (events: Events) {
+  var state = State {}
+  state.create("blade", Mold(layout_of("{sheet(15, 10)}inlet in 0 0;vent out 1 0")))
+  var pace = 0, limit = 0
+  for event in [Event.set_pace(:fastest), :beat] + events + [Event.batch] {
+    time = state.mold("blade").time
+    match event {
+      :set_pace(speed) => {
+        state.set_pace("blade", speed.pace)
+        if speed.pace < pace { limit = time }
+        pace = speed.pace
+      }
+      :beat => {
+        state.begin_beat()
+        limit = time + pace
+      }
+      :batch => {
+        state.pace_batch("blade")
+        expect state.mold("blade").time <= limit
+        expect state.mold("blade").time > time or time == limit
+      }
+    }
+  }
+}
