@@ -41,7 +41,7 @@ The owner has settled these:
 The rest:
 - A long `step` isn't one change. Other clients see it progress and may act partway, and steps that overlap add up.
 - A `step` that's cut short, by a shutdown (`err stopping`) or the mold's removal (`err no_mold`), is the exception to rule 6: the seconds that it had run aren't undone. One whose client disconnects runs to its end.
-- A paced mold advances once in each real second. If the server can't keep up, it runs slowly and doesn't catch up later.
+- A paced mold advances once in each real second. If the server can't keep up, it runs slowly and doesn't catch up later. When it's slowed, it drops what was left of that real second. A higher pace begins with the next.
 - After a failed test, automatic control waits. It tests again when the bag is punctured or patched, or an operator sends `test`.
 - When automatic control takes over, it closes any later inlet that has a dry cell or is cued to a dry sensor, and reopens any vent whose trap is empty. If some cloth is already wet, the first inlet is closed until resin has reached one of its cells. If that would leave every inlet closed, `auto` is refused.
 - Automatic control never opens a later inlet that has a cell, or its cue's sensor, on a piece of cloth that resin can't reach. A piece with no vent fails the leak test.

@@ -121,7 +121,7 @@ A mold has at most 16,384 cells, 256 on a side, and 64 each of inlets, vents and
 | `auto MOLD`, `manual MOLD` | Gives the valves to automatic control, or takes them back as they are. |
 | `leak MOLD X Y RATE`, `patch MOLD X Y` | Punctures the bag, at 1 to 20,000 Pa a minute, or mends it. The leaks on a piece of cloth add up. |
 | `step MOLD SECONDS` | Simulates 1 to 86,400 seconds, and replies with the status. |
-| `pace MOLD N` | Runs the clock by itself, at up to 3,600 simulated seconds each real second. 0 stops it. |
+| `pace MOLD N` | Runs the clock by itself, at up to 3,600 simulated seconds each real second. 0 stops it. A lower pace holds from its reply on. |
 | `list`, `remove MOLD` | Lists the molds' names, or removes one. |
 
 Automatic control runs the leak test, and then holds the first inlet open when any of its cells is wet, or no cloth is wet at all. It holds each other inlet open only when all of its cells are wet, and its sensor too if it has a cue. So a cue can delay an inlet, but never opens one over dry cloth. It closes a vent when resin shows in its trap, and every valve when all of the cloth is wet. It acts only as time passes, so step the mold or give it a pace. In manual mode a cue does nothing.

@@ -99,12 +99,15 @@ fn run_batch(edit mold: Mold, seconds: Int) -> Int {
 
 pub fn State.pace_of(self, name: Str) -> Pace { @paced.get(name)?.pace else 0 }
 
+// A lower pace holds at once, so what's still owed at the old one is dropped.
 pub fn State.set_pace(edit self, name: Str, pace: Pace) {
   if not @molds.has(name) { fail Refusal.no_mold }
   if pace == 0 {
     @stop_clock(name)
   } else {
-    @paced.get_or_insert(name, Pacing { pace }).pace = pace
+    edit pacing = @paced.get_or_insert(name, Pacing { pace })
+    if pace < pacing.pace { pacing.owed = 0 }
+    pacing.pace = pace
   }
 }
 
