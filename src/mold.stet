@@ -475,8 +475,9 @@ spec fn stalls(mold: Mold) -> Bool {
 
 // A failed test is left for an operator, since another would fail too until the bag is patched.
 fn Mold.run_control(edit self) {
-  // This keeps the proofs of `tick` short.
+  // These keep the proofs of `tick` short.
   claim if @resin_age != old @resin_age { @resin_age == 0 and @inlet_is_open.has(true) }
+  claim has_wet(@resin) or every inlet in 1..@inlet_is_open.size { not @inlet_is_open[inlet] }
 
   if @leak_test is :untested { @leak_test = :running(0) }
 
