@@ -194,7 +194,7 @@ It sets the valves at the start of each simulated second, before any resin moves
 - The resin is mixed only when an inlet first opens. It then ages with the clock until its gel time, and from then on none moves.
 
 **The air**
-- **A cut-off region keeps its air, and its leaks add to it at their full rate, whatever resin does elsewhere.** Each second, that air is spread evenly through the room that the resin leaves in the region's cells. So it loses only the share that stays in cells as they're wetted, and any that's over the atmosphere's pressure. Amounts of air are rounded to a pascal in a microliter.
+- **A cut-off region keeps its air, and its leaks add to it at their full rate, whatever resin does elsewhere.** Each second until the resin sets, that air is spread evenly through the room that the resin leaves in the region's cells. So it loses only the share that stays in cells as they're wetted, and any that's over the atmosphere's pressure. Amounts of air are rounded to a pascal in a microliter.
 - A leak lets in air no faster than its rate, with the pump on or off.
 
 **What callers poll**

@@ -1,5 +1,7 @@
 # Reviews
 
+The bugs below have all been fixed, and the owner has answered the questions. NOTES.md has the answers.
+
 ## 2027-01-08, at e31ccc8
 
 One bug was found. It's in the air pressures, and none of SPEC.md's three rules was broken.

@@ -48,6 +48,7 @@ pub fn feed(edit resin: Resin, air: Air, inlet: Int, cells: [Size], fluidity: Fl
     other == inlet or resin.inlet_hoses.get(other) == (old resin).inlet_hoses.get(other)
   }
 
+  // It gives resin to no cloth but its own.
   claim every cell in 0..resin.pores.size {
     cells.any(each => each == cell) or resin.cloth[cell] == (old resin).cloth[cell]
   }

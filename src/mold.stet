@@ -559,6 +559,9 @@ fn Mold.move_resin(edit self) {
 
   @air.make_way(@layout.grid, @resin)
   @resin_age = age + 1
+
+  // No stall begins here: resin starts under the first inlet, and an inlet that it has reached
+  // stays reached.
   prove if is_starting and has_wet(fed) {
     any cell in @layout.inlets[0].cells { wet_at(fed, cell) }
   }
