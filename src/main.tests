@@ -2,6 +2,7 @@
 // race can be repeated.
 import tasks
 import server/scenarios { checkpoint, close, send_sigterm, wait, write_bytes }
+import /test/replies { field, number }
 import ./mold { Mold }
 import ./refusal { Refusal }
 import ./reports { Report }
@@ -120,11 +121,7 @@ test "a shutdown stops a long step without waiting for it" {
   })
 }
 
-// Returns the value of a field in a mold's status.
-fn status_field(mold: Str, key: Str) -> Text {
-  reply = send("poller", "status {mold}")
-  reply.words().filter_map(word => word.strip_prefix("{key}=")).first() else panic("no such field")
-}
+fn status_field(mold: Str, key: Str) -> Text { field(send("poller", "status {mold}"), key) }
 
 test "a leak is reported, fails the test, and is patched" {
   with_server(() => {
@@ -356,7 +353,7 @@ const two_lines =
   "row 2 2 20;".repeat(4) + "inlet first 0 0 2 0;inlet second 0 1 2 1;vent edge 0 3 2 3"
 
 fn step_to(mold: Str, time: Int) {
-  now = status_field(mold, "time").to_int() else panic("not a number")
+  now = number(send("poller", "status {mold}"), "time")
   send_all(["step {mold} {time - now}"])
 }
 
@@ -611,11 +608,6 @@ test "auto is refused until all of a later line is wet" {
 
 // ## Pressures
 
-fn pressure_of(mold: Str, sensor: Int) -> Int {
-  value = item("sensors {mold}", sensor).words().filter_map(word => word.strip_prefix("pressure="))
-  value.first()?.to_int() else panic("no pressure")
-}
-
 test "a slow leak lets in all of its air while resin is wetting another piece of cloth" {
   set_time_limit(120s)
   (rate, vent_command, pressure) =
@@ -626,7 +618,7 @@ test "a slow leak lets in all of its air while resin is wetting another piece of
   with_server(() => {
     send_all([create_request("m", layout), "test m", "step m 420", "open m a"])
     send_all(["{vent_command} m w", "leak m 2 21 {rate}", "step m 600"])
-    expect pressure_of("m", 0) == pressure
+    expect number(item("sensors m", 0), "pressure") == pressure
   })
 }
 
@@ -641,12 +633,11 @@ test "a sensor reads no lower than the air ahead of it, as resin arrives or afte
     for _ in 420..2_400 {
       send_all(["step m 1"])
       if item("sensors m", 1).contains(" cloth=dry ") {
-        expect pressure_of("m", 0) >= pressure_of("m", 1)
+        expect number(item("sensors m", 0), "pressure") >= number(item("sensors m", 1), "pressure")
       }
     }
 
-    arrived = item("sensors m", 0).cut_last('=').1?.to_int() else panic("resin didn't arrive")
-    expect 1_860 <= arrived <= 1_880
+    expect 1_860 <= number(item("sensors m", 0), "arrived") <= 1_880
   })
 }
 
@@ -657,10 +648,11 @@ test "the last cell to be wetted reads the air that it displaced, and later fall
     expect item("map m", 0) == "###."
 
     send_all(["step m 1"])
-    expect item("sensors m", 0).ends_with(" arrived=736") and pressure_of("m", 0) > 75_000
+    expect item("sensors m", 0).ends_with(" arrived=736")
+      and number(item("sensors m", 0), "pressure") > 75_000
 
     send_all(["close m a", "step m 1800"])
-    expect pressure_of("m", 0) < 11_000
+    expect number(item("sensors m", 0), "pressure") < 11_000
   })
 }
 

@@ -1,4 +1,5 @@
 import random
+import /test/replies { field, number }
 import ./path { Point }
 import ./samples { layout_of }
 
@@ -125,12 +126,6 @@ fn operate_at_random(edit mold: Mold, edit rng: random.Rng) {
     else => mold.set_valve("v{rng.below(5)}", rng.below(4) > 0)
   }
 }
-
-fn field(line: Str, key: Str) -> Text {
-  line.words().filter_map(word => word.strip_prefix("{key}=")).first() else panic("no such field")
-}
-
-fn number(line: Str, key: Str) -> Int { field(line, key).to_int() else panic("not a number") }
 
 fn items(mold: Mold, report: Report) -> List<Text> {
   write(mold, report).lines()[1..].map(line => "{line}")

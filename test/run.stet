@@ -5,6 +5,7 @@ import net
 import settings
 import tasks
 import server/listener { Connection }
+import ./replies { number }
 
 const example: [u8] = embed "../examples/blade.txt"
 
@@ -24,11 +25,6 @@ fn ask(edit connection: Connection, request: Str) -> Text {
 fn ask_for_list(edit connection: Connection, request: Str) -> List<Text> {
   count = ask(edit connection, request).trim_prefix("ok ").to_int() else panic("no count")
   List.filled_by(count, _ => read_line(edit connection))
-}
-
-fn number(reply: Str, key: Str) -> Int {
-  value = reply.words().filter_map(word => word.strip_prefix("{key}=")).first()
-  value?.to_int() else panic("no {key} in {reply}")
 }
 
 fn infuse_example(edit client: Connection) {
