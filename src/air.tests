@@ -8,12 +8,12 @@ fn pumped_strip() -> (Grid, Resin, Air) {
   resin.draw(0, 0, hose_capacity)
   expect air.highest_pressure() == atmosphere
 
-  run(edit air, 120, [4])
+  exchange_for(edit air, 120, [4])
   expect air.highest_pressure() == full_vacuum
   (layout.grid, resin, air)
 }
 
-fn run(edit air: Air, seconds: Int, pumped_cells: [Size]) {
+fn exchange_for(edit air: Air, seconds: Int, pumped_cells: [Size]) {
   for _ in 0..seconds { air.exchange(pumped_cells) }
 }
 
@@ -21,21 +21,21 @@ test "leaks weaken the vacuum, and spoil it once the pump is shut off" {
   var (_, _, air) = pumped_strip()
   air.set_leak(1, 100)
   air.set_leak(2, 200)
-  run(edit air, 120, [4])
+  exchange_for(edit air, 120, [4])
   expect air.pressure_at(0) == 10_600
 
-  run(edit air, 600, [4])
+  exchange_for(edit air, 600, [4])
   expect air.pressure_at(0) == 11_500
 
-  run(edit air, 60, [])
+  exchange_for(edit air, 60, [])
   expect air.pressure_at(0) == 11_800
 
   air.set_leak(2, 20_000)
-  run(edit air, 600, each([], [4]))
+  exchange_for(edit air, 600, each([], [4]))
   expect air.pressure_at(0) == atmosphere
 
   air.set_leak(2, none)
-  run(edit air, 120, [4])
+  exchange_for(edit air, 120, [4])
   expect air.pressure_at(0) == 10_500
 }
 
@@ -51,7 +51,7 @@ test "a pocket that resin cuts off is out of the pump's reach" {
   expect air.pressure_at(0) == 12_222 and air.pressure_at(4) == 12_222
   expect air.displaced == Map.of_pairs([(2, 12_222)])
 
-  run(edit air, 120, [4])
+  exchange_for(edit air, 120, [4])
   expect air.pressure_at(0) == 12_222 and air.pressure_at(4) == full_vacuum
 }
 
@@ -74,6 +74,6 @@ test "resin plugs a leak that it covers" {
   air.set_leak(0, 5_000)
   resin.draw(0, 0, 100_000)
   air.make_way(grid, resin)
-  run(edit air, 120, [4])
+  exchange_for(edit air, 120, [4])
   expect air.highest_pressure() == full_vacuum
 }

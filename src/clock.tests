@@ -1,13 +1,10 @@
-import ./mold { Mold }
-import ./samples { layout_of, sheet }
+import ./samples { medium_mold }
 import ./state { Pace }
 
 with Shared = state.new()
 
-// A batch of this mold is 1,000 seconds.
 fn create(name: Str) {
-  mold = Mold(layout_of("{sheet(15, 10)}inlet in 0 0;vent out 1 0"))
-  shared_state.change(Shared, (state, _) => state.create(name, mold))
+  shared_state.change(Shared, (state, _) => state.create(name, medium_mold()))
 }
 
 fn time_of(name: Str) -> Int { shared_state.read(Shared, state => state.mold(name).time) }

@@ -1,23 +1,14 @@
 import ./mold { Mold }
-import ./samples { layout_of, sheet }
+import ./samples { infusing, mold_of, run, run_leak_test, sheet, two_lines }
 
 // The resin from the first inlet alone would set before it got to the tip.
 fn long_plank() -> Mold {
-  Mold(
-    layout_of(
-      "{sheet(36, 5)}inlet root 0 2;inlet mid 12 2;inlet outer 24 2;vent tip 35 2;gel 12000"
-    )
-  )
-}
-
-fn run(edit mold: Mold, seconds: Int) {
-  for _ in 0..seconds { mold.tick() }
+  mold_of("{sheet(36, 5)}inlet root 0 2;inlet mid 12 2;inlet outer 24 2;vent tip 35 2;gel 12000")
 }
 
 fn run_by_hand(inlets: [Str]) -> Mold {
   var mold = long_plank()
-  mold.start_leak_test()
-  run(edit mold, 420)
+  run_leak_test(edit mold)
   for inlet in inlets { mold.set_valve(inlet, true) }
   run(edit mold, 12_000)
   mold
@@ -62,10 +53,7 @@ test "automatic control waits after a failed test, and tests again once the bag 
 
 test "automatic control carries on from wherever an operator has left the front" {
   for (seconds, expected) in [(1, [true, false, false]), (100, [false, true, false])] {
-    var mold = long_plank()
-    mold.start_leak_test()
-    run(edit mold, 420)
-    mold.set_valve("mid", true)
+    var mold = infusing(long_plank(), "mid")
     run(edit mold, seconds)
 
     mold.set_mode(:auto)
@@ -76,11 +64,8 @@ test "automatic control carries on from wherever an operator has left the front"
 
 test "wherever an operator has wetted the cloth, the first inlet waits for resin" {
   for cell in 1..12 {
-    var mold =
-      Mold(layout_of("{sheet(4, 3)}inlet first 0 0;inlet other {cell % 4} {cell / 4};vent out 0 0"))
-    mold.start_leak_test()
-    run(edit mold, 420)
-    mold.set_valve("other", true)
+    fittings = "inlet first 0 0;inlet other {cell % 4} {cell / 4};vent out 0 0"
+    var mold = infusing(mold_of(sheet(4, 3) + fittings), "other")
     while not mold.resin.is_wet(cell) { mold.tick() }
 
     mold.set_mode(:auto)
@@ -90,7 +75,7 @@ test "wherever an operator has wetted the cloth, the first inlet waits for resin
 }
 
 test "automatic control reopens a vent that an operator closed, and watches each vent's own trap" {
-  var mold = Mold(layout_of("{sheet(20, 1)}inlet in 0 0;vent far 19 0;vent near 2 0"))
+  var mold = mold_of("{sheet(20, 1)}inlet in 0 0;vent far 19 0;vent near 2 0")
   mold.set_valve("far", false)
   mold.set_mode(:auto)
   run(edit mold, 1_000)
@@ -98,7 +83,7 @@ test "automatic control reopens a vent that an operator closed, and watches each
 }
 
 test "automatic control closes a vent once resin shows in its trap" {
-  var mold = Mold(layout_of("{sheet(20, 1)}inlet in 0 0;vent near 2 0;vent far 19 0"))
+  var mold = mold_of("{sheet(20, 1)}inlet in 0 0;vent near 2 0;vent far 19 0")
   mold.set_mode(:auto)
   while mold.resin.traps[0] == 0 {
     expect mold.vent_is_open == [true, true] and not mold.has_set()
@@ -109,14 +94,8 @@ test "automatic control closes a vent once resin shows in its trap" {
   expect mold.vent_is_open == [false, true]
 }
 
-// The thick cells take the longest to wet.
-fn two_lines(more: Str = "") -> Mold {
-  fittings = "inlet first 0 0 2 0;inlet second 0 1 2 1;vent out 2 3;{more}"
-  Mold(layout_of("row 2 2 20;".repeat(4) + fittings))
-}
-
 test "the first line stays open while it's partly wet, and a later one waits to be all wet" {
-  var mold = two_lines(), partly_wet_counts = [0, 0]
+  var mold = mold_of(two_lines), partly_wet_counts = [0, 0]
   mold.set_mode(:auto)
   run(edit mold, 420)
   while not mold.is_all_wet() {
@@ -132,10 +111,7 @@ test "the first line stays open while it's partly wet, and a later one waits to 
 }
 
 test "on taking over, it closes a later line that's partly wet, and a first that's all dry" {
-  var mold = two_lines("inlet third 2 1")
-  mold.start_leak_test()
-  run(edit mold, 420)
-  mold.set_valve("second", true)
+  var mold = infusing(mold_of("{two_lines};inlet third 2 1"), "second")
   run(edit mold, 7)
   expect mold.wet_cell_count() == 2
 
@@ -150,7 +126,7 @@ test "on taking over, it closes a later line that's partly wet, and a first that
 // Resin gets to the cells of this strip one at a time, from the left.
 fn cued_strip(inlet: Str, sensor_x: Int) -> Mold {
   fittings = "inlet first 0 0;inlet later {inlet};vent out 7 0;sensor s {sensor_x} 0"
-  Mold(layout_of("{sheet(8, 1, 2)}{fittings};cue later s"))
+  mold_of("{sheet(8, 1, 2)}{fittings};cue later s")
 }
 
 test "a cued inlet waits for its sensor and its own cells, whichever resin gets to last" {
@@ -169,10 +145,7 @@ test "a cued inlet waits for its sensor and its own cells, whichever resin gets 
 
 test "with only a cued inlet wet, it takes over just if that inlet's sensor is wet too" {
   for (sensor_x, is_accepted) in [(3, true), (6, false)] {
-    var mold = cued_strip("3 0", sensor_x)
-    mold.start_leak_test()
-    run(edit mold, 420)
-    mold.set_valve("later", true)
+    var mold = infusing(cued_strip("3 0", sensor_x), "later")
     run(edit mold, 20)
     expect mold.resin.is_wet(3) and mold.inlet_is_open == [false, true]
 
@@ -188,10 +161,7 @@ test "with only a cued inlet wet, it takes over just if that inlet's sensor is w
 }
 
 test "in manual mode, a wet sensor opens nothing" {
-  var mold = cued_strip("1 0", 2)
-  mold.start_leak_test()
-  run(edit mold, 420)
-  mold.set_valve("first", true)
+  var mold = infusing(cued_strip("1 0", 2), "first")
   run(edit mold, 300)
   expect mold.resin.is_wet(2) and not mold.is_all_wet() and mold.inlet_is_open == [true, false]
 }

@@ -6,7 +6,7 @@ import /test/replies { field, number }
 import ./mold { Mold }
 import ./refusal { Refusal }
 import ./reports { Report }
-import ./samples { layout_of, sheet }
+import ./samples { mold_of, run, sheet, two_lines }
 
 with scenarios
 
@@ -348,9 +348,6 @@ test "a line that's malformed, leaves the cloth or is one cell too many makes no
     expect send("a", "list") == "ok 1\nfull"
   })
 }
-
-const two_lines =
-  "row 2 2 20;".repeat(4) + "inlet first 0 0 2 0;inlet second 0 1 2 1;vent edge 0 3 2 3"
 
 fn step_to(mold: Str, time: Int) {
   now = number(send("poller", "status {mold}"), "time")
@@ -702,7 +699,7 @@ fn request_for(name: Str, command: Command) -> Text {
 fn after(take molds: Map<Text, Mold>, name: Str, command: Command) -> Map<Text, Mold> {
   if command is :create {
     if molds.has(name) { fail Refusal.exists }
-    molds[name] = Mold(layout_of(patchwork) catch _ { panic("the layout is a good one") })
+    molds[name] = mold_of(patchwork) catch _ { panic("the layout is a good one") }
   }
 
   edit mold = molds.get(name) else fail Refusal.no_mold
@@ -716,9 +713,7 @@ fn after(take molds: Map<Text, Mold>, name: Str, command: Command) -> Map<Text, 
     :close(valve) => mold.set_valve(valve.name, false)
     :auto => mold.set_mode(:auto)
     :manual => mold.set_mode(:manual)
-    :step(length) => {
-      for _ in 0..length.seconds { mold.tick() }
-    }
+    :step(length) => run(edit mold, length.seconds)
   }
 
   molds

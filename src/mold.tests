@@ -1,22 +1,13 @@
-import ./samples { layout_of, sheet }
+import ./samples { infusing, mold_of, run, run_leak_test, sheet }
 
 fn plank() -> Mold {
-  Mold(layout_of("{sheet(24, 5)}inlet root 0 2;inlet mid 14 2;vent tip 23 2;sensor probe 7 0"))
-}
-
-fn Mold.run(edit self, seconds: Int) {
-  for _ in 0..seconds { @tick() }
-}
-
-fn Mold.run_leak_test(edit self) {
-  @start_leak_test()
-  @run(420)
+  mold_of("{sheet(24, 5)}inlet root 0 2;inlet mid 14 2;vent tip 23 2;sensor probe 7 0")
 }
 
 test "a tight bag passes the leak test after seven minutes" {
   var mold = plank()
   mold.start_leak_test()
-  mold.run(419)
+  run(edit mold, 419)
   expect mold.leak_test == :running(419)
   expect mold.start_leak_test() fails :testing
 
@@ -28,15 +19,15 @@ test "the test allows leaks of 100 pascals a minute in all, and no more" {
   var mold = plank()
   mold.set_leak(3, 3, 60)
   mold.set_leak(9, 0, 40)
-  mold.run_leak_test()
+  run_leak_test(edit mold)
   expect mold.leak_test == :passed(1_000)
 
   mold.set_leak(9, 0, 41)
-  mold.run_leak_test()
+  run_leak_test(edit mold)
   expect mold.leak_test == :failed(1_010)
 
   mold.set_leak(9, 0, none)
-  mold.run_leak_test()
+  run_leak_test(edit mold)
   expect mold.leak_test == :passed(600)
 }
 
@@ -48,45 +39,45 @@ test "a bag that's punctured under vacuum, and tested with its vents closed, may
     (143, :failed(1_001)),
   ] {
     var mold = plank()
-    mold.run(120)
+    run(edit mold, 120)
     mold.set_valve("tip", false)
     mold.set_leak(3, 3, rate)
-    mold.run_leak_test()
+    run_leak_test(edit mold)
     expect mold.leak_test == verdict
   }
 }
 
 test "the test judges each piece of cloth by its own leaks, and reports the worst" {
-  var mold = Mold(layout_of("row 4 4 0 4;inlet in 0 0;vent a 1 0;vent b 3 0"))
+  var mold = mold_of("row 4 4 0 4;inlet in 0 0;vent a 1 0;vent b 3 0")
   mold.set_leak(0, 0, 80)
   mold.set_leak(3, 0, 90)
-  mold.run_leak_test()
+  run_leak_test(edit mold)
   expect mold.leak_test == :passed(900)
 
   mold.set_leak(each(0, 3), 0, 101)
-  mold.run_leak_test()
+  run_leak_test(edit mold)
   expect mold.leak_test == :failed(1_010)
 }
 
 test "a puncture spoils the vacuum no faster with the vent open than with it closed" {
   var mold = plank()
-  mold.run(120)
+  run(edit mold, 120)
   mold.set_valve("tip", each(false, true))
   mold.set_leak(3, 3, 18_000)
-  mold.run(5)
+  run(edit mold, 5)
   expect mold.air.highest_pressure() == 11_500
 }
 
 test "a piece of cloth with no vent fails the test" {
-  var mold = Mold(layout_of("row 4 4 0 4;inlet in 0 0;vent out 1 0"))
-  mold.run_leak_test()
+  var mold = mold_of("row 4 4 0 4;inlet in 0 0;vent out 1 0")
+  run_leak_test(edit mold)
   expect mold.leak_test == :failed(90_000)
 }
 
 test "a puncture voids a test, even in its last second, and patching sound film doesn't" {
   var mold = plank()
   mold.start_leak_test()
-  mold.run(each(419, 420))
+  run(edit mold, each(419, 420))
   mold.set_leak(0, 0, none)
   expect mold.leak_test is not :untested
 
@@ -98,7 +89,7 @@ test "a puncture voids a test, even in its last second, and patching sound film 
 test "a new rate for a leak, or a patch, voids a pass, and the same rate doesn't" {
   var mold = plank()
   mold.set_leak(3, 3, 30)
-  mold.run_leak_test()
+  run_leak_test(edit mold)
   mold.set_leak(3, 3, 30)
   expect mold.leak_test == :passed(300)
 
@@ -109,20 +100,13 @@ test "a new rate for a leak, or a patch, voids a pass, and the same rate doesn't
 
 test "a second test sets a pass aside, and no inlet opens until it has passed too" {
   var mold = plank()
-  mold.run_leak_test()
+  run_leak_test(edit mold)
   mold.start_leak_test()
-  mold.run(419)
+  run(edit mold, 419)
   expect mold.set_valve("root", true) fails :untested
 
   mold.tick()
   expect mold.set_valve("root", true) succeeds
-}
-
-// Tests the mold and opens an inlet.
-fn infusing(take mold: Mold, inlet: Str) -> Mold {
-  mold.run_leak_test()
-  mold.set_valve(inlet, true)
-  mold
 }
 
 fn Mold.seconds_until_wet(edit self, x: Int, y: Int) -> Int {
@@ -141,17 +125,17 @@ test "an inlet won't open before, during or after a failed leak test" {
 
   mold.set_leak(5, 0, 500)
   mold.start_leak_test()
-  mold.run(419)
+  run(edit mold, 419)
   expect mold.set_valve("root", true) fails :untested
 
-  mold.run(100)
+  run(edit mold, 100)
   expect mold.set_valve("mid", true) fails :untested
   expect mold.resin.drawn == 0
 
   mold.set_leak(5, 0, none)
   expect mold.set_valve("root", true) fails :untested
 
-  mold.run_leak_test()
+  run_leak_test(edit mold)
   mold.set_valve("root", true)
   mold.tick()
   expect mold.resin.drawn > 0
@@ -161,12 +145,12 @@ test "an inlet won't open before, during or after a failed leak test" {
 test "the leak test fails if the vents were never open" {
   var mold = plank()
   mold.set_valve("tip", false)
-  mold.run_leak_test()
+  run_leak_test(edit mold)
   expect mold.leak_test == :failed(90_000)
 }
 
 fn strip(thickness: Int = 4, gel_time: Int = 86_400) -> Mold {
-  Mold(layout_of("{sheet(24, 1, thickness)}inlet in 0 0;vent out 23 0;gel {gel_time}"))
+  mold_of("{sheet(24, 1, thickness)}inlet in 0 0;vent out 23 0;gel {gel_time}")
 }
 
 test "as Darcy's law says, twice the distance takes about four times as long" {
@@ -189,8 +173,8 @@ test "thick cloth, aging resin and a leak each slow the front" {
 }
 
 test "resin favors no direction" {
-  var mold = infusing(Mold(layout_of("{sheet(9, 9)}inlet in 4 4;vent out 4 4")), "in")
-  mold.run(300)
+  var mold = infusing(mold_of("{sheet(9, 9)}inlet in 4 4;vent out 4 4"), "in")
+  run(edit mold, 300)
   expect mold.resin.is_wet(4 * 9 + 2)
   for x in 0..9 {
     for y in 0..9 {
@@ -203,41 +187,41 @@ test "resin favors no direction" {
 test "resin that passes an open vent ends in its trap, and closed valves pass nothing" {
   var mold = infusing(strip(), "in")
   _ = mold.seconds_until_wet(23, 0)
-  mold.run(2_000)
+  run(edit mold, 2_000)
   expect mold.resin.traps[0] > 0
 
   for valve in ["in", "out"] { mold.set_valve(valve, false) }
   before = mold.resin
-  mold.run(100)
+  run(edit mold, 100)
   expect (mold.resin.drawn, mold.resin.traps) == (before.drawn, before.traps)
 }
 
 test "a closed valve passes nothing while others are open" {
-  var mold = Mold(layout_of("{sheet(6, 1)}inlet in 0 0;inlet spare 1 0;vent shut 2 0;vent out 5 0"))
+  var mold = mold_of("{sheet(6, 1)}inlet in 0 0;inlet spare 1 0;vent shut 2 0;vent out 5 0")
   mold.set_valve("shut", false)
   mold = infusing(mold, "in")
-  mold.run(2_000)
+  run(edit mold, 2_000)
   expect mold.resin.inlet_hoses == [500_000, 0]
   expect mold.resin.vent_hoses == [0, 500_000] and mold.resin.traps[0] == 0
 }
 
 test "an inlet whose hose is full draws no more once it's closed, though another is open" {
   inlets = each("inlet a 0 0;inlet b 8 0", "inlet b 8 0;inlet a 0 0")
-  var mold = Mold(layout_of("{sheet(9, 1)}{inlets};vent out 4 0"))
+  var mold = mold_of("{sheet(9, 1)}{inlets};vent out 4 0")
   mold = infusing(mold, "a")
-  mold.run(30)
+  run(edit mold, 30)
   expect mold.resin.inlet_hoses.sorted() == [0, 500_000]
 
   mold.set_valve("a", false)
   mold.set_valve("b", true)
   left_half = mold.resin.cloth[..4].sum()
-  mold.run(30)
+  run(edit mold, 30)
   expect mold.resin.cloth[..4].sum() == left_half and mold.resin.cloth[8] > 0
 }
 
 test "closing an inlet doesn't mix the resin, so a puncture still voids the pass" {
   var mold = plank()
-  mold.run_leak_test()
+  run_leak_test(edit mold)
   mold.set_valve("root", false)
   mold.set_leak(3, 3, 500)
   expect mold.resin_age is none and mold.leak_test == :untested
@@ -245,14 +229,14 @@ test "closing an inlet doesn't mix the resin, so a puncture still voids the pass
 
 test "the resin ages from the first opening, and once it has set nothing can be changed" {
   var mold = infusing(strip(gel_time: 100), "in")
-  mold.run(50)
+  run(edit mold, 50)
   for is_open in [false, true] { mold.set_valve("in", is_open) }
-  mold.run(49)
+  run(edit mold, 49)
   expect not mold.has_set()
 
   mold.tick()
   before = mold.resin
-  mold.run(10)
+  run(edit mold, 10)
   expect mold.has_set() and mold.resin == before
   expect mold.set_valve("in", false) fails :set
   expect mold.set_leak(0, 0, 5) fails :set
@@ -261,8 +245,8 @@ test "the resin ages from the first opening, and once it has set nothing can be 
 // ## Lines
 
 test "a feed line fills its hose before any cloth, and serves its cells in order" {
-  var mold = infusing(Mold(layout_of("row 2 2 20;inlet line 0 0 2 0;vent out 0 0")), "line")
-  mold.run(2)
+  var mold = infusing(mold_of("row 2 2 20;inlet line 0 0 2 0;vent out 0 0"), "line")
+  run(edit mold, 2)
   expect mold.resin.inlet_hoses == [1_200_000] and mold.resin.cloth == [0, 0, 0]
 
   mold.tick()
@@ -270,10 +254,10 @@ test "a feed line fills its hose before any cloth, and serves its cells in order
 }
 
 test "a feed line, open or closed, carries no resin from one of its cells to another" {
-  var mold = Mold(layout_of("row 2 0;row 0 99;inlet line 0 0 1 1;vent a 0 0;vent b 1 1"))
+  var mold = mold_of("row 2 0;row 0 99;inlet line 0 0 1 1;vent a 0 0;vent b 1 1")
   mold = infusing(mold, "line")
   mold.set_valve("a", false)
-  mold.run(3)
+  run(edit mold, 3)
   expect mold.resin.inlet_hoses == [1_000_000] and mold.resin.cloth[0] > 0
 
   mold.set_valve("line", each(false, true))
@@ -286,20 +270,20 @@ test "a feed line, open or closed, carries no resin from one of its cells to ano
 }
 
 test "a vacuum line pumps each piece of cloth under it, and passes no air between them" {
-  var mold = Mold(layout_of("row 2 0;row 0 2;inlet in 0 0;vent line 0 0 1 1"))
+  var mold = mold_of("row 2 0;row 0 2;inlet in 0 0;vent line 0 0 1 1")
   mold.set_leak(1, 1, 60)
-  mold.run_leak_test()
+  run_leak_test(edit mold)
   expect mold.leak_test == :passed(600) and mold.islands().is_empty()
   expect mold.air.pressure_at(0) == 10_000 and mold.air.pressure_at(3) == 10_600
 
   mold.set_valve("line", false)
-  mold.run(60)
+  run(edit mold, 60)
   expect mold.islands().size == 2
   expect mold.air.pressure_at(0) == 10_000 and mold.air.pressure_at(3) == 10_660
 }
 
 test "a vacuum line takes no resin until its last cell is wet, and then fills its hose first" {
-  var mold = infusing(Mold(layout_of("row 2 2 2 30;inlet in 0 0;vent line 0 0 3 0")), "in")
+  var mold = infusing(mold_of("row 2 2 2 30;inlet in 0 0;vent line 0 0 3 0"), "in")
   while mold.resin.is_dry(3) {
     expect mold.resin.vent_hoses == [0] and mold.resin.traps == [0] and not mold.has_set()
     mold.tick()
@@ -320,8 +304,8 @@ fn Mold.puncture_everywhere(edit self, leak_rate: LeakRate) {
 }
 
 test "the largest mold, torn all over, fills with air in a second" {
-  var mold = Mold(layout_of("{sheet(256, 64, 99)}inlet in 0 0;vent out 255 63"))
-  mold.run(10)
+  var mold = mold_of("{sheet(256, 64, 99)}inlet in 0 0;vent out 255 63")
+  run(edit mold, 10)
   mold.set_valve("out", false)
   mold.puncture_everywhere(20_000)
   mold.tick()
@@ -332,7 +316,7 @@ test "the largest mold, torn all over, fills with air in a second" {
 test "with its size, cloth, leaks and gel time at their limits, a mold's clock always runs" {
   set_time_limit(120s)
   cloth = each(sheet(1, 1, 1), sheet(1, 1, 99), sheet(256, 64, 1), sheet(256, 64, 99))
-  untouched = Mold(layout_of("{cloth}inlet in 0 0;vent out 0 0;gel {each(1, 86_400)}"))
+  untouched = mold_of("{cloth}inlet in 0 0;vent out 0 0;gel {each(1, 86_400)}")
   for start in [untouched, infusing(untouched, "in")] {
     for leak_rate in [1, 20_000] {
       for is_vented in [true, false] {

@@ -1,25 +1,20 @@
 import random
 import /test/replies { field, number }
 import ./path { Point }
-import ./samples { layout_of }
+import ./samples { infusing, mold_of, run, run_leak_test }
 
 fn notched_plank() -> Mold {
-  Mold(
-    layout_of(
-      "row 4 4 4 4 4 4 4 4 4 4 4 0;row 4 4 4 4 4 4 4 4 4 4 4 4;row 4 4 4 4 4 4 4 4 4 4 4 0;"
-        + "inlet root 0 1;inlet mid 7 1;vent tip 11 1;sensor near 6 1;sensor far 1 0;gel 3000"
-    )
+  mold_of(
+    "row 4 4 4 4 4 4 4 4 4 4 4 0;row 4 4 4 4 4 4 4 4 4 4 4 4;row 4 4 4 4 4 4 4 4 4 4 4 0;"
+      + "inlet root 0 1;inlet mid 7 1;vent tip 11 1;sensor near 6 1;sensor far 1 0;gel 3000"
   )
 }
 
 // The second inlet has been opened first, so resin has cut the root off from the vent.
 fn spoiled(seconds: Int) -> Mold {
-  var mold = notched_plank()
-  mold.start_leak_test()
-  for _ in 0..420 { mold.tick() }
-  mold.set_valve("mid", true)
+  var mold = infusing(notched_plank(), "mid")
   mold.set_leak(7, 1, 30)
-  for _ in 0..seconds { mold.tick() }
+  run(edit mold, seconds)
   mold
 }
 
@@ -35,7 +30,7 @@ test "a new mold is dry, and at the atmosphere's pressure" {
 test "a test that's running has no verdict yet" {
   var mold = notched_plank()
   mold.start_leak_test()
-  for _ in 0..419 { mold.tick() }
+  run(edit mold, 419)
   expect write(mold, :status).contains(" test=running loss=- ")
 }
 
@@ -80,7 +75,7 @@ test "the island is squeezed, but is still there when the resin sets" {
 }
 
 test "an island's bounds take in cells to the left of its first" {
-  var mold = Mold(layout_of("row 0 0 4 0;row 0 4 4 4;inlet in 1 1;vent out 3 1"))
+  var mold = mold_of("row 0 0 4 0;row 0 4 4 4;inlet in 1 1;vent out 3 1")
   mold.set_valve("out", false)
   expect write(mold, :islands)
     == "ok 1\nx=2 y=0 cells=4 pressure=100000 left=1 top=0 right=3 bottom=1"
@@ -112,7 +107,7 @@ fn random_mold(
   }
 
   for row in cloth.chunks(width) { text.add(";row {row.map(each => "{each}").join(" ")}") }
-  Mold(layout_of(text))
+  mold_of(text)
 }
 
 fn operate_at_random(edit mold: Mold, edit rng: random.Rng) {
@@ -193,7 +188,7 @@ test "whatever is done to whatever mold, the replies keep the rules" {
       operate_at_random(edit mold, edit rng) catch _ { expect mold == before }
       seconds = rng.below(150)
       has_run_control = seconds > 0 and mold.mode is :auto and not mold.has_set()
-      for _ in 0..seconds { mold.tick() }
+      run(edit mold, seconds)
 
       used = write(mold, :resin)
       expect number(used, "drawn")
@@ -234,11 +229,10 @@ test "whatever was done to whatever mold, a later inlet opens just when it and i
     var rng = random.new(seed)
     cues = ["cue v2 s", "cue v1 t;cue v2 s", "cue v2 t;cue v1 t"][seed % 3]
     var mold = random_mold(edit rng, has_lines, ["sensor s", "sensor t"], cues)
-    mold.start_leak_test()
-    for _ in 0..420 { mold.tick() }
+    run_leak_test(edit mold)
     for _ in 0..30 {
       operate_at_random(edit mold, edit rng) catch _ {}
-      for _ in 0..rng.below(60) { mold.tick() }
+      run(edit mold, rng.below(60))
       if mold.has_set() or mold.is_all_wet() { break }
 
       var taken_over = copy mold
@@ -367,8 +361,7 @@ test "every listing agrees with the plain model, as resin spreads through whatev
   for seed in 0..40 {
     var rng = random.new(seed), arrivals = Map<Int, Int>()
     var mold = random_mold(edit rng, has_lines, ["sensor s", "sensor t", "sensor u"])
-    mold.start_leak_test()
-    for _ in 0..420 { mold.tick() }
+    run_leak_test(edit mold)
     for _ in 0..30 {
       operate_at_random(edit mold, edit rng) catch _ {}
       for _ in 0..rng.below(60) {
@@ -404,8 +397,7 @@ test "in whatever sealed mold, each region's pressure follows its leaks and Boyl
   var division_count = 0
   for seed in 0..40 {
     var rng = random.new(seed), mold = random_mold(edit rng, true)
-    mold.start_leak_test()
-    for _ in 0..420 { mold.tick() }
+    run_leak_test(edit mold)
     if mold.leak_test is not :passed(_) { continue }
 
     for valve in 0..5 { mold.set_valve("v{valve}", valve <= seed % 3) }
@@ -452,8 +444,7 @@ test "in whatever mold, a wet sensor reads its resin, the air beside it or the a
   for seed in 0..60 {
     var rng = random.new(seed)
     var mold = random_mold(edit rng, true, ["sensor s", "sensor t", "sensor u"])
-    mold.start_leak_test()
-    for _ in 0..420 { mold.tick() }
+    run_leak_test(edit mold)
     while not mold.has_set() and mold.time < 1_200 {
       if mold.time % 30 == 0 {
         operate_at_random(edit mold, edit rng) catch _ {}

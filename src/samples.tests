@@ -1,10 +1,41 @@
-// Layouts that several modules' tests use.
+// The layouts and molds that several modules' tests use, and the usual ways to run a mold.
 import ./layout { Layout }
+import ./mold { Mold }
 
-// Reads a layout whose lines are separated by semicolons.
+// ## Layouts
+//
+// Tests write a layout with semicolons between its lines.
+
 pub fn layout_of(text: Str) -> Layout { layout.parse(text.split(';').map(line => "{line}")) }
 
 // The rows of an even rectangle of cloth.
 pub fn sheet(width: Size, height: Size, thickness: Int = 4) -> Text {
   "row{" {thickness}".repeat(width)};".repeat(height)
+}
+
+// Each line has a thick cell at its end, which takes the longest to wet.
+pub const two_lines =
+  "row 2 2 20;".repeat(4) + "inlet first 0 0 2 0;inlet second 0 1 2 1;vent edge 0 3 2 3"
+
+// ## Molds
+
+pub fn mold_of(text: Str) -> Mold { Mold(layout_of(text)) }
+
+// A batch of this mold is about 1,000 seconds, so a long step or a high pace takes several.
+pub fn medium_mold() -> Mold { mold_of("{sheet(15, 10)}inlet in 0 0;vent out 1 0") }
+
+pub fn run(edit mold: Mold, seconds: Int) {
+  for _ in 0..seconds { mold.tick() }
+}
+
+pub fn run_leak_test(edit mold: Mold) {
+  mold.start_leak_test()
+  run(edit mold, 420)
+}
+
+// Tests the mold and opens an inlet.
+pub fn infusing(take mold: Mold, inlet: Str) -> Mold {
+  run_leak_test(edit mold)
+  mold.set_valve(inlet, true)
+  mold
 }

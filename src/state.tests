@@ -1,6 +1,6 @@
-import ./samples { layout_of, sheet }
+import ./samples { medium_mold, mold_of, sheet }
 
-fn small_mold() -> Mold { Mold(layout_of("row 4 4;inlet in 0 0;vent out 1 0")) }
+fn small_mold() -> Mold { mold_of("row 4 4;inlet in 0 0;vent out 1 0") }
 
 test "a long step doesn't carry on in a new mold of the same name" {
   var state = State {}
@@ -16,8 +16,8 @@ test "a long step doesn't carry on in a new mold of the same name" {
 
 test "a small mold with the most lines gets a batch no longer than one with as much cloth" {
   lines = List.filled_by(64, i => "inlet in-{i} 0 0 31 0;vent out-{i} 0 0 31 0;").join("")
-  var lined = Mold(layout_of(sheet(32, 1) + lines))
-  var large = Mold(layout_of("{sheet(64, 64)}inlet in 0 0;vent out 1 0"))
+  var lined = mold_of(sheet(32, 1) + lines)
+  var large = mold_of("{sheet(64, 64)}inlet in 0 0;vent out 1 0")
   expect run_batch(edit lined, 86_400) <= run_batch(edit large, 86_400)
 }
 
@@ -55,10 +55,10 @@ table Speed | pace: Pace {
 type Event = set_pace(Speed) | beat | batch
 type Events = List<Event> where it.size <= 24
 
-// A batch of this mold is about 1,000 seconds, so a pace can change while a beat is partly run.
+// A beat at the higher paces takes several batches, so a pace can change while one is partly run.
 test "whenever a mold is slowed down, it runs no faster than that from then on" (events: Events) {
   var state = State {}
-  state.create("blade", Mold(layout_of("{sheet(15, 10)}inlet in 0 0;vent out 1 0")))
+  state.create("blade", medium_mold())
   var pace = 0, limit = 0
   for event in [Event.set_pace(:fastest), :beat] + events + [Event.batch] {
     time = state.mold("blade").time
