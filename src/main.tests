@@ -1,8 +1,10 @@
-// These tests run the real main on a simulated network and clock, so a wait takes no time and a
-// race can be repeated.
 import tasks
 import server/scenarios { checkpoint, close, send_sigterm, wait, write_bytes }
-import /test/replies { field, number }
+import /test/replies { number }
+import ./client {
+  all_reports, create_request, create_tested, item, outcome, send, send_all, status_field, step_to,
+  with_server,
+}
 import ./mold { Mold }
 import ./refusal { Refusal }
 import ./reports { Report }
@@ -10,42 +12,26 @@ import ./samples { mold_of, run, sheet, two_lines }
 
 with scenarios
 
-const strip = "row 4 4 4 4 4 4\ninlet root 0 0\ninlet mid 3 0\nvent tip 5 0\nsensor probe 2 0\nend"
-
-fn with_server(scenario: fn()) {
-  scenarios.run(main, settings: ["--listen", "127.0.0.1:8090"], scenario)
-}
-
-// Sends a request on the named connection, which stays open, and returns the reply.
-fn send(connection: Str, request: Str) -> Text {
-  write_bytes(connection, "{request}\n", 1s).bytes().utf8_lossy().trim_end()
-}
-
-// Returns "ok", or the word that says why the request was refused.
-fn outcome(connection: Str, request: Str) -> Text {
-  match send(connection, request).words().list() {
-    ["ok", ..] => "ok"
-    ["err", reason, ..] => reason
-    else => panic("that isn't a reply")
-  }
-}
+const strip = "row 4 4 4 4 4 4;inlet root 0 0;inlet mid 3 0;vent tip 5 0;sensor probe 2 0"
 
 test "a mold is created once, and a refused layout gets a single reply" {
   with_server(() => {
-    expect send("a", "create blade\nrow 4 4\nrow 4\nend")
+    expect send("a", create_request("blade", "row 4 4;row 4"))
       == "err ragged every row must have the same number of cells"
-    expect outcome("a", "create two words\n{strip}") == "arguments"
-    expect outcome("a", "create blade!\n{strip}") == "bad_name"
-    expect send("a", "\r\ncreate blade\r\n{strip}\r") == "ok width=6 height=1"
-    expect outcome("b", "create blade\n{strip}") == "exists"
+    expect outcome("a", create_request("two words", strip)) == "arguments"
+    expect outcome("a", create_request("blade!", strip)) == "bad_name"
+
+    with_crlf = create_request("blade", strip).replace("\n", "\r\n")
+    expect send("a", "\r\n{with_crlf}\r") == "ok width=6 height=1"
+    expect outcome("b", create_request("blade", strip)) == "exists"
   })
 }
 
 test "a layout's no_cloth says which fitting and where, and a leak's doesn't" {
   with_server(() => {
-    expect send("a", "create blade\nsensor s 9 0\n{strip}")
+    expect send("a", create_request("blade", "sensor s 9 0;{strip}"))
       == "err no_cloth there's no cloth at that position name=s x=9 y=0"
-    expect outcome("a", "create blade\n{strip}") == "ok"
+    expect outcome("a", create_request("blade", strip)) == "ok"
     expect send("a", "leak blade 9 0 5") == "err no_cloth there's no cloth at that position"
   })
 }
@@ -54,7 +40,7 @@ test "of clients that create the same mold at once, only one succeeds" {
   with_server(() => {
     outcomes = simulate(
       only: [],
-      () => tasks.map_index(3, i => outcome("client-{i}", "create blade\n{strip}")),
+      () => tasks.map_index(3, i => outcome("client-{i}", create_request("blade", strip))),
     )
     expect outcomes.sorted() == ["exists", "exists", "ok"]
   })
@@ -62,21 +48,21 @@ test "of clients that create the same mold at once, only one succeeds" {
 
 test "a layout that's cut off creates nothing" {
   with_server(() => {
-    expect send("a", "create blade\n{strip.trim_suffix("end")}") == ""
+    expect send("a", create_request("blade", strip).trim_suffix("end")) == ""
     close("a")
-    expect outcome("b", "create blade\n{strip}") == "ok"
+    expect outcome("b", create_request("blade", strip)) == "ok"
   })
 }
 
 test "a layout makes no mold if it takes over a minute, or its last line has no newline" {
   with_server(() => {
     for (mold, pause) in [("brisk", 8s), ("slow", 12s)] {
-      for line in "create {mold}\n{strip}".lines() {
+      for line in create_request(mold, strip).lines() {
         if not write_bytes(mold, "{line}\n", 100ms).is_closed() { wait(pause) } else { break }
       }
     }
 
-    expect write_bytes("a", "create unended\n{strip}", 1s).bytes() == ""
+    expect write_bytes("a", create_request("unended", strip), 1s).bytes() == ""
     close("a")
     expect send("b", "list") == "ok 1\nbrisk"
   })
@@ -84,10 +70,10 @@ test "a layout makes no mold if it takes over a minute, or its last line has no 
 
 test "an unknown command closes the connection, and the lines after it aren't run" {
   with_server(() => {
-    reply = write_bytes("a", "hello\ncreate blade\n{strip}\n", 1s)
+    reply = write_bytes("a", "hello\n{create_request("blade", strip)}\n", 1s)
     expect reply.bytes() == "err unknown there's no such command\n"
     expect reply.is_closed()
-    expect outcome("b", "create blade\n{strip}") == "ok"
+    expect outcome("b", create_request("blade", strip)) == "ok"
   })
 }
 
@@ -105,7 +91,7 @@ test "a line or a layout that's too long closes the connection" {
 
 test "a shutdown doesn't wait for an idle client" {
   with_server(() => {
-    expect outcome("a", "create blade\n{strip}") == "ok"
+    send_all([create_request("blade", strip)])
     since = checkpoint()
     send_sigterm()
     expect since.exit_codes() == [0]
@@ -115,29 +101,21 @@ test "a shutdown doesn't wait for an idle client" {
 
 test "a shutdown stops a long step without waiting for it" {
   with_server(() => {
-    expect outcome("a", "create blade\n{strip}") == "ok"
+    send_all([create_request("blade", strip)])
     (stepping, _) = tasks.all(() => outcome("a", "step blade 86400"), () => send_sigterm())
     expect stepping == "stopping"
   })
 }
 
-fn status_field(mold: Str, key: Str) -> Text { field(send("poller", "status {mold}"), key) }
-
 test "a leak is reported, fails the test, and is patched" {
   with_server(() => {
-    for request in ["create blade\n{strip}", "leak blade 4 0 250", "test blade"] {
-      expect outcome("a", request) == "ok"
-    }
-
+    send_all([create_request("blade", strip), "leak blade 4 0 250", "test blade"])
     expect send("b", "leaks blade") == "ok 1\nx=4 y=0 rate=250 state=leaking"
     expect outcome("b", "test blade") == "testing"
     expect send("a", "step blade 420")
       .starts_with("ok time=420 pace=0 mode=manual phase=dry test=failed loss=2500 pressure=12500")
 
-    for request in ["patch blade 4 0", "test blade", "step blade 420"] {
-      expect outcome("a", request) == "ok"
-    }
-
+    send_all(["patch blade 4 0", "test blade", "step blade 420"])
     expect send("b", "leaks blade") == "ok 0"
     expect status_field("blade", "test") == "passed"
   })
@@ -145,8 +123,8 @@ test "a leak is reported, fails the test, and is patched" {
 
 test "a refused command is told why, and changes nothing" {
   with_server(() => {
-    expect outcome("a", "create blade\n{strip}") == "ok"
-    before = Report.all.map(report => send("a", "{report.name} blade"))
+    send_all([create_request("blade", strip)])
+    before = all_reports("blade")
     for (request, reason) in [
       ("status", "arguments"),
       ("step blade", "arguments"),
@@ -172,13 +150,13 @@ test "a refused command is told why, and changes nothing" {
       expect outcome("a", request) == reason
     }
 
-    expect Report.all.map(report => send("a", "{report.name} blade")) == before
+    expect all_reports("blade") == before
   })
 }
 
 test "when clients step a mold at once, every second counts" {
   with_server(() => {
-    expect outcome("a", "create blade\n{strip}") == "ok"
+    send_all([create_request("blade", strip)])
     outcomes =
       simulate(only: [], () => tasks.map_index(3, i => outcome("client-{i}", "step blade 3000")))
     expect outcomes == ["ok", "ok", "ok"]
@@ -188,17 +166,11 @@ test "when clients step a mold at once, every second counts" {
 
 test "automatic control keeps the valves until it's switched off" {
   with_server(() => {
-    for request in ["create blade\n{strip}", "auto blade", "step blade 421"] {
-      expect outcome("a", request) == "ok"
-    }
-
+    send_all([create_request("blade", strip), "auto blade", "step blade 421"])
     expect status_field("blade", "mode") == "auto" and status_field("blade", "phase") == "infusing"
     expect outcome("b", "open blade mid") == "automatic"
 
-    for request in ["manual blade", "open blade mid", "close blade root"] {
-      expect outcome("b", request) == "ok"
-    }
-
+    send_all(["manual blade", "open blade mid", "close blade root"], connection: "b")
     expect send("a", "valves blade").lines()[1..3] == [
       "name=root x=0 y=0 cloth=dry kind=inlet valve=closed hose=100000",
       "name=mid x=3 y=0 cloth=dry kind=inlet valve=open hose=0",
@@ -208,10 +180,7 @@ test "automatic control keeps the valves until it's switched off" {
 
 test "when a puncture races an opening, the inlet opens only if it came first" {
   with_server(() => {
-    for request in ["create blade\n{strip}", "test blade", "step blade 420"] {
-      expect outcome("a", request) == "ok"
-    }
-
+    create_tested("blade", strip)
     (opening, _) = simulate(
       only: [],
       () => tasks.all(
@@ -226,25 +195,18 @@ test "when a puncture races an opening, the inlet opens only if it came first" {
 
 test "molds are listed by name, run apart from each other, and can be removed" {
   with_server(() => {
-    for request in ["create b\n{strip}", "create a\n{strip}", "step a 5"] {
-      expect outcome("client", request) == "ok"
-    }
-
-    expect send("client", "list") == "ok 2\na\nb"
+    send_all([create_request("b", strip), create_request("a", strip), "step a 5"])
+    expect send("a", "list") == "ok 2\na\nb"
     expect (status_field("a", "time"), status_field("b", "time")) == ("5", "0")
-    expect outcome("client", "remove a") == "ok"
-    expect outcome("client", "remove a") == "no_mold"
-    expect send("client", "list") == "ok 1\nb"
+    expect outcome("a", "remove a") == "ok"
+    expect outcome("a", "remove a") == "no_mold"
+    expect send("a", "list") == "ok 1\nb"
   })
 }
 
 test "a paced mold runs by itself until it's stopped, and ends up just as a stepped one does" {
   with_server(() => {
-    for name in ["paced", "stepped"] {
-      for request in ["create {name}\n{strip}", "auto {name}"] {
-        expect outcome("a", request) == "ok"
-      }
-    }
+    for name in ["paced", "stepped"] { send_all([create_request(name, strip), "auto {name}"]) }
 
     // The reply takes a tenth of a second, so the clock runs for exactly ten.
     expect outcome("a", "pace paced 60") == "ok"
@@ -254,39 +216,25 @@ test "a paced mold runs by itself until it's stopped, and ends up just as a step
     expect (status_field("paced", "time"), status_field("stepped", "time")) == ("600", "0")
 
     expect outcome("a", "step stepped 600") == "ok"
-    for report in Report.all {
-      expect send("a", "{report.name} paced") == send("a", "{report.name} stepped")
-    }
+    expect all_reports("paced") == all_reports("stepped")
   })
 }
 
 test "a new mold doesn't take on the pace of one that was removed" {
   with_server(() => {
-    for request in ["create blade\n{strip}", "pace blade 3600"] {
-      expect outcome("a", request) == "ok"
-    }
-
+    send_all([create_request("blade", strip), "pace blade 3600"])
     wait(2s)
     expect status_field("blade", "pace") == "3600" and status_field("blade", "time") != "0"
 
     expect outcome("a", "remove blade") == "ok"
     wait(2s)
-    expect outcome("a", "create blade\n{strip}") == "ok"
+    expect outcome("a", create_request("blade", strip)) == "ok"
     wait(2s)
     expect (status_field("blade", "pace"), status_field("blade", "time")) == ("0", "0")
   })
 }
 
 // ## Lines
-
-// The layout's lines are separated by semicolons.
-fn create_request(mold: Str, layout: Str) -> Text {
-  "create {mold}\n{layout.replace(";", "\n")}\nend"
-}
-
-fn send_all(requests: [Text]) {
-  for request in requests { expect outcome("a", request) == "ok" }
-}
 
 fn dry_route(points: [(Int, Int)]) -> Text {
   reports.listing(points.map(((x, y)) => "x={x} y={y} cloth=dry"))
@@ -349,13 +297,6 @@ test "a line that's malformed, leaves the cloth or is one cell too many makes no
   })
 }
 
-fn step_to(mold: Str, time: Int) {
-  now = number(send("poller", "status {mold}"), "time")
-  send_all(["step {mold} {time - now}"])
-}
-
-fn item(request: Str, index: Int) -> Text { send("a", request).lines()[index + 1] }
-
 test "automatic control feeds one line, and opens the next a second after it's all wet" {
   with_server(() => {
     send_all([create_request("seq", two_lines), "auto seq", "step seq 421"])
@@ -388,7 +329,7 @@ test "automatic control feeds one line, and opens the next a second after it's a
 
 test "on taking over, automatic control reopens the first line and closes one opened too soon" {
   with_server(() => {
-    send_all([create_request("taken", two_lines), "test taken", "step taken 420"])
+    create_tested("taken", two_lines)
     send_all(["open taken first", "step taken 7", "close taken first", "open taken second"])
     send_all(["auto taken", "step taken 1"])
     expect item("valves taken", 0).contains(" valve=open ")
@@ -398,8 +339,8 @@ test "on taking over, automatic control reopens the first line and closes one op
 
 test "a vacuum line vents both sides of wet cloth, and drains only once it's all wet" {
   with_server(() => {
-    send_all([create_request("strip", "row 2 2 2 2 2;inlet mid 2 0;vent edge 0 0 4 0")])
-    send_all(["test strip", "step strip 420", "open strip mid", "step strip 20"])
+    create_tested("strip", "row 2 2 2 2 2;inlet mid 2 0;vent edge 0 0 4 0")
+    send_all(["open strip mid", "step strip 20"])
     expect item("map strip", 0) == "..#.." and status_field("strip", "islands") == "0"
     expect item("valves strip", 1)
       == "name=edge x=0 y=0 cloth=dry kind=vent valve=open hose=0 trap=0"
@@ -556,16 +497,16 @@ test "an inlet stays closed if resin can't reach its sensor" {
 
 // Makes a mold that has passed its test, and opens `mid` for these seconds.
 fn start_at_mid(mold: Str, layout: Str, seconds: Int) {
-  send_all([create_request(mold, layout), "test {mold}", "step {mold} 420"])
+  create_tested(mold, layout)
   send_all(["open {mold} mid", "step {mold} {seconds}"])
 }
 
 test "auto is refused while it would close every inlet, and the operator may try again later" {
   with_server(() => {
     start_at_mid("m", cued_panel, 30)
-    before = Report.all.map(report => send("a", "{report.name} m"))
+    before = all_reports("m")
     expect outcome("a", "auto m") == "would_stall"
-    expect Report.all.map(report => send("a", "{report.name} m")) == before
+    expect all_reports("m") == before
     expect status_field("m", "mode") == "manual" and item("valves m", 1).contains(" valve=open ")
 
     send_all(["step m 150"])
@@ -613,7 +554,8 @@ test "a slow leak lets in all of its air while resin is wetting another piece of
   layout = "{ramp.repeat(20)}{sheet(99, 1, 0)}{ramp}"
     + "inlet a 0 10 98 10;vent v 0 0 98 0;vent w 0 21;sensor s 1 21"
   with_server(() => {
-    send_all([create_request("m", layout), "test m", "step m 420", "open m a"])
+    create_tested("m", layout)
+    send_all(["open m a"])
     send_all(["{vent_command} m w", "leak m 2 21 {rate}", "step m 600"])
     expect number(item("sensors m", 0), "pressure") == pressure
   })
@@ -626,7 +568,8 @@ test "a sensor reads no lower than the air ahead of it, as resin arrives or afte
   layout = "{sheet(12, height)}inlet a 0 0 0 {height - 1};vent v 11 0"
     + ";sensor s 9 {y};sensor ahead 10 {y}"
   with_server(() => {
-    send_all([create_request("m", layout), "test m", "step m 420", "close m v", "open m a"])
+    create_tested("m", layout)
+    send_all(["close m v", "open m a"])
     for _ in 420..2_400 {
       send_all(["step m 1"])
       if item("sensors m", 1).contains(" cloth=dry ") {
@@ -640,8 +583,8 @@ test "a sensor reads no lower than the air ahead of it, as resin arrives or afte
 
 test "the last cell to be wetted reads the air that it displaced, and later falls to a vacuum" {
   with_server(() => {
-    send_all([create_request("m", "row 4 4 4 4;inlet a 0 0;vent v 3 0;sensor s 3 0"), "test m"])
-    send_all(["step m 420", "open m a", "leak m 3 0 10000", "step m 315"])
+    create_tested("m", "row 4 4 4 4;inlet a 0 0;vent v 3 0;sensor s 3 0")
+    send_all(["open m a", "leak m 3 0 10000", "step m 315"])
     expect item("map m", 0) == "###."
 
     send_all(["step m 1"])
