@@ -1,5 +1,9 @@
+import random
+import ./mold { Mold }
+import ./plain_model { plain_islands }
+import ./random_molds { height, random_mold, width }
 import ./resin { hose_capacity }
-import ./samples { layout_of }
+import ./samples { layout_of, run_leak_test }
 
 // A strip of five cells under vacuum, whose vent is at cell 4 and whose inlet's hose is full.
 fn pumped_strip() -> (Grid, Resin, Air) {
@@ -76,4 +80,53 @@ test "resin plugs a leak that it covers" {
   air.make_way(grid, resin)
   exchange_for(edit air, 120, [4])
   expect air.highest_pressure() == full_vacuum
+}
+
+// ## Boyle's law
+
+fn plain_room(mold: Mold, cells: [Int]) -> F64 {
+  F64(cells.sum(cell => {
+    pores = mold.layout.grid.thickness[cell] * 100_000
+    max(pores - mold.resin.cloth[cell], 0) + pores / 10
+  }))
+}
+
+// The model keeps an unrounded pressure for each cell, which only its own region can change.
+test "in whatever sealed mold, each region's pressure follows its leaks and Boyle's law" {
+  set_time_limit(120s)
+  var division_count = 0
+  for seed in 0..40 {
+    var rng = random.new(seed), mold = random_mold(edit rng, true)
+    run_leak_test(edit mold)
+    if mold.leak_test is not :passed(_) { continue }
+
+    for valve in 0..5 { mold.set_valve("v{valve}", valve <= seed % 3) }
+    for rate in [1, 7, 50, 5_000][..rng.below(5)] {
+      mold.set_leak(rng.below(width), rng.below(height), rate) catch :no_cloth {}
+    }
+
+    var regions = plain_islands(mold), pressures = List.filled(width * height, 10_000.0)
+    while not mold.has_set() and mold.time < 1_500 {
+      rooms = regions.map(cells => plain_room(mold, cells))
+      mold.tick()
+      for index, cells in regions {
+        rate = cells.sum(cell => Int(mold.air.leaks.get(cell) else 0))
+        squeezed = (pressures[cells[0]] + F64(rate) / 60.0) * rooms[index] / plain_room(mold, cells)
+        for cell in cells { pressures[cell] = min(squeezed, 100_000.0) }
+      }
+
+      if regions.sum(cells => cells.size) != mold.dry_cell_count() {
+        if plain_islands(mold).size > regions.size { division_count += 1 }
+        regions = plain_islands(mold)
+      }
+
+      // A reading is rounded down.
+      for index, island in mold.islands() {
+        expect -0.1 < pressures[regions[index][0]] - F64(island.pressure()) < 1.1
+      }
+    }
+  }
+
+  // Resin has to have cut regions in two.
+  expect division_count >= 15
 }

@@ -1,10 +1,5 @@
 import ./mold { Mold }
-import ./samples { infusing, mold_of, run, run_leak_test, sheet, two_lines }
-
-// The resin from the first inlet alone would set before it got to the tip.
-fn long_plank() -> Mold {
-  mold_of("{sheet(36, 5)}inlet root 0 2;inlet mid 12 2;inlet outer 24 2;vent tip 35 2;gel 12000")
-}
+import ./samples { cued_strip, infusing, long_plank, mold_of, run, run_leak_test, sheet, two_lines }
 
 fn run_by_hand(inlets: [Str]) -> Mold {
   var mold = long_plank()
@@ -51,29 +46,6 @@ test "automatic control waits after a failed test, and tests again once the bag 
   expect mold.inlet_is_open == [true, false, false]
 }
 
-test "automatic control carries on from wherever an operator has left the front" {
-  for (seconds, expected) in [(1, [true, false, false]), (100, [false, true, false])] {
-    var mold = infusing(long_plank(), "mid")
-    run(edit mold, seconds)
-
-    mold.set_mode(:auto)
-    mold.tick()
-    expect mold.inlet_is_open == expected
-  }
-}
-
-test "wherever an operator has wetted the cloth, the first inlet waits for resin" {
-  for cell in 1..12 {
-    fittings = "inlet first 0 0;inlet other {cell % 4} {cell / 4};vent out 0 0"
-    var mold = infusing(mold_of(sheet(4, 3) + fittings), "other")
-    while not mold.resin.is_wet(cell) { mold.tick() }
-
-    mold.set_mode(:auto)
-    mold.tick()
-    expect mold.inlet_is_open == [false, true]
-  }
-}
-
 test "automatic control reopens a vent that an operator closed, and watches each vent's own trap" {
   var mold = mold_of("{sheet(20, 1)}inlet in 0 0;vent far 19 0;vent near 2 0")
   mold.set_valve("far", false)
@@ -110,24 +82,7 @@ test "the first line stays open while it's partly wet, and a later one waits to 
   expect partly_wet_counts.all(count => count > 0)
 }
 
-test "on taking over, it closes a later line that's partly wet, and a first that's all dry" {
-  var mold = infusing(mold_of("{two_lines};inlet third 2 1"), "second")
-  run(edit mold, 7)
-  expect mold.wet_cell_count() == 2
-
-  mold.set_valve("first", true)
-  mold.set_mode(:auto)
-  mold.tick()
-  expect mold.inlet_is_open == [false, false, true]
-}
-
 // ## Cues
-
-// Resin gets to the cells of this strip one at a time, from the left.
-fn cued_strip(inlet: Str, sensor_x: Int) -> Mold {
-  fittings = "inlet first 0 0;inlet later {inlet};vent out 7 0;sensor s {sensor_x} 0"
-  mold_of("{sheet(8, 1, 2)}{fittings};cue later s")
-}
 
 test "a cued inlet waits for its sensor and its own cells, whichever resin gets to last" {
   (inlet, last_x) = each(("3 0", 3), ("2 0 4 0", 4))
@@ -141,23 +96,6 @@ test "a cued inlet waits for its sensor and its own cells, whichever resin gets 
 
   mold.tick()
   expect mold.inlet_is_open == [true, true]
-}
-
-test "with only a cued inlet wet, it takes over just if that inlet's sensor is wet too" {
-  for (sensor_x, is_accepted) in [(3, true), (6, false)] {
-    var mold = infusing(cued_strip("3 0", sensor_x), "later")
-    run(edit mold, 20)
-    expect mold.resin.is_wet(3) and mold.inlet_is_open == [false, true]
-
-    mold.set_valve("later", each(false, true))
-    if is_accepted {
-      mold.set_mode(:auto)
-      mold.tick()
-      expect mold.inlet_is_open == [false, true]
-    } else {
-      expect mold.set_mode(:auto) fails :would_stall
-    }
-  }
 }
 
 test "in manual mode, a wet sensor opens nothing" {

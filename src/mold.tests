@@ -1,4 +1,8 @@
-import ./samples { infusing, mold_of, run, run_leak_test, sheet }
+import random
+import /test/replies { field, number }
+import ./random_molds { height, operate_at_random, random_mold, width }
+import ./reports
+import ./samples { infusing, items, mold_of, route_of, run, run_leak_test, sheet }
 
 fn plank() -> Mold {
   mold_of("{sheet(24, 5)}inlet root 0 2;inlet mid 14 2;vent tip 23 2;sensor probe 7 0")
@@ -330,4 +334,87 @@ test "with its size, cloth, leaks and gel time at their limits, a mold's clock a
       }
     }
   }
+}
+
+// ## The rules, as a caller sees them
+
+// Works the islands out from the picture alone, by spreading the vacuum from each open vent.
+fn expect_islands_match_map(mold: Mold) {
+  rows = items(mold, :map)
+  var vented = Set.of(
+    items(mold, :valves)
+      .filter(line => line.contains("cloth=dry kind=vent valve=open"))
+      .flat_map(line => route_of(mold, line))
+      .filter(line => line.ends_with("cloth=dry"))
+      .map(line => (number(line, "x"), number(line, "y")))
+  )
+  for _ in 0..width * height {
+    for (x, y) in vented.keys() {
+      for (near_x, near_y) in [(x - 1, y), (x + 1, y), (x, y - 1), (x, y + 1)] {
+        if rows.get(near_y)?.get(near_x) is some('.' | '!') { vented.add((near_x, near_y)) }
+      }
+    }
+  }
+
+  for y, row in rows {
+    for x, mark in row.bytes { expect (mark == '.') == vented.has((x, y)) }
+  }
+
+  expect items(mold, :islands).sum(line => number(line, "cells")) == rows.join("").count("!")
+  expect number(reports.write(mold, :status), "wet") == rows.join("").count("#")
+}
+
+// Returns how many of the valves are partly wet.
+fn expect_lines_keep_rules(mold: Mold, has_run_control: Bool) -> Int {
+  var partly_wet_count = 0
+  for index, valve in items(mold, :valves) {
+    cells = route_of(mold, valve)
+    dry_count = cells.count(cell => cell.ends_with("cloth=dry"))
+    expect number(valve, "hose") <= 500_000 * cells.size
+    if dry_count == 0 { continue }
+
+    if dry_count < cells.size { partly_wet_count += 1 }
+    if field(valve, "kind") == "vent" {
+      expect valve.ends_with(" hose=0 trap=0")
+    } else if index > 0 and has_run_control {
+      expect field(valve, "valve") == "closed"
+    }
+  }
+
+  partly_wet_count
+}
+
+test "whatever is done to whatever mold, the replies keep the rules" {
+  set_time_limit(120s)
+  has_lines = each(false, true)
+  var infused_count = 0, island_count = 0, partly_wet_count = 0
+  for seed in 0..60 {
+    var rng = random.new(seed), mold = random_mold(edit rng, has_lines)
+    for _ in 0..40 {
+      before = copy mold
+      operate_at_random(edit mold, edit rng) catch _ { expect mold == before }
+      seconds = rng.below(150)
+      has_run_control = seconds > 0 and mold.mode is :auto and not mold.has_set()
+      run(edit mold, seconds)
+
+      used = reports.write(mold, :resin)
+      expect number(used, "drawn")
+        == number(used, "cloth") + number(used, "hoses") + number(used, "traps")
+      if number(used, "drawn") > 0
+          or reports.write(mold, :valves).contains("kind=inlet valve=open") {
+        expect field(reports.write(mold, :status), "test") == "passed"
+      }
+
+      expect 10_000 <= number(items(mold, :sensors)[0], "pressure") <= 100_000
+      expect_islands_match_map(mold)
+      partly_wet_count += expect_lines_keep_rules(mold, has_run_control)
+    }
+
+    if mold.resin.drawn > 0 { infused_count += 1 }
+    if mold.resin.drawn > 0 and not mold.islands().is_empty() { island_count += 1 }
+  }
+
+  // The runs have to get far enough to mean something.
+  expect infused_count >= 15 and island_count >= 5
+  if has_lines { expect partly_wet_count >= 100 }
 }

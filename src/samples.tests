@@ -1,6 +1,8 @@
-// The layouts and molds that several modules' tests use, and the usual ways to run a mold.
+// The layouts and molds that several modules' tests use, and the usual ways to run and poll one.
+import /test/replies { field }
 import ./layout { Layout }
 import ./mold { Mold }
+import ./reports { Report }
 
 // ## Layouts
 //
@@ -24,6 +26,17 @@ pub fn mold_of(text: Str) -> Mold { Mold(layout_of(text)) }
 // A batch of this mold is about 1,000 seconds, so a long step or a high pace takes several.
 pub fn medium_mold() -> Mold { mold_of("{sheet(15, 10)}inlet in 0 0;vent out 1 0") }
 
+// The resin from the first inlet alone would set before it got to the tip.
+pub fn long_plank() -> Mold {
+  mold_of("{sheet(36, 5)}inlet root 0 2;inlet mid 12 2;inlet outer 24 2;vent tip 35 2;gel 12000")
+}
+
+// Resin gets to the cells of this strip one at a time, from the left.
+pub fn cued_strip(inlet: Str, sensor_x: Int) -> Mold {
+  fittings = "inlet first 0 0;inlet later {inlet};vent out 7 0;sensor s {sensor_x} 0"
+  mold_of("{sheet(8, 1, 2)}{fittings};cue later s")
+}
+
 pub fn run(edit mold: Mold, seconds: Int) {
   for _ in 0..seconds { mold.tick() }
 }
@@ -38,4 +51,16 @@ pub fn infusing(take mold: Mold, inlet: Str) -> Mold {
   run_leak_test(edit mold)
   mold.set_valve(inlet, true)
   mold
+}
+
+// ## What a caller sees
+
+// The lines of a listing.
+pub fn items(mold: Mold, report: Report) -> List<Text> {
+  reports.write(mold, report).lines()[1..].map(line => "{line}")
+}
+
+// The route of a valve, given its line in `valves`.
+pub fn route_of(mold: Mold, valve: Str) -> List<Text> {
+  reports.route(mold, field(valve, "name")).lines()[1..].map(line => "{line}")
 }
