@@ -3,7 +3,7 @@ import ./mold { Mold }
 import ./plain_model { plain_islands }
 import ./random_molds { height, random_mold, width }
 import ./resin { hose_capacity }
-import ./samples { layout_of, run_leak_test }
+import ./samples { layout_of, mold_of, plank, run, run_leak_test }
 
 // A strip of five cells under vacuum, whose vent is at cell 4 and whose inlet's hose is full.
 fn pumped_strip() -> (Grid, Resin, Air) {
@@ -41,6 +41,28 @@ test "leaks weaken the vacuum, and spoil it once the pump is shut off" {
   air.set_leak(2, none)
   exchange_for(edit air, 120, [4])
   expect air.pressure_at(0) == 10_500
+}
+
+test "a puncture spoils the vacuum no faster with the vent open than with it closed" {
+  var mold = plank()
+  run(edit mold, 120)
+  mold.set_valve("tip", each(false, true))
+  mold.set_leak(3, 3, 18_000)
+  run(edit mold, 5)
+  expect mold.air.highest_pressure() == 11_500
+}
+
+test "a vacuum line pumps each piece of cloth under it, and passes no air between them" {
+  var mold = mold_of("row 2 0;row 0 2;inlet in 0 0;vent line 0 0 1 1")
+  mold.set_leak(1, 1, 60)
+  run_leak_test(edit mold)
+  expect mold.leak_test == :passed(600) and mold.islands().is_empty()
+  expect mold.air.pressure_at(0) == 10_000 and mold.air.pressure_at(3) == 10_600
+
+  mold.set_valve("line", false)
+  run(edit mold, 60)
+  expect mold.islands().size == 2
+  expect mold.air.pressure_at(0) == 10_000 and mold.air.pressure_at(3) == 10_660
 }
 
 test "a pocket that resin cuts off is out of the pump's reach" {

@@ -26,6 +26,14 @@ pub fn mold_of(text: Str) -> Mold { Mold(layout_of(text)) }
 // A batch of this mold is about 1,000 seconds, so a long step or a high pace takes several.
 pub fn medium_mold() -> Mold { mold_of("{sheet(15, 10)}inlet in 0 0;vent out 1 0") }
 
+pub fn plank() -> Mold {
+  mold_of("{sheet(24, 5)}inlet root 0 2;inlet mid 14 2;vent tip 23 2;sensor probe 7 0")
+}
+
+pub fn long_strip(thickness: Int = 4, gel_time: Int = 86_400) -> Mold {
+  mold_of("{sheet(24, 1, thickness)}inlet in 0 0;vent out 23 0;gel {gel_time}")
+}
+
 // The resin from the first inlet alone would set before it got to the tip.
 pub fn long_plank() -> Mold {
   mold_of("{sheet(36, 5)}inlet root 0 2;inlet mid 12 2;inlet outer 24 2;vent tip 35 2;gel 12000")
