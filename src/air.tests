@@ -1,9 +1,12 @@
 import random
+import server/scenarios
+import /test/replies { number }
+import ./client { create_tested, item, send_all, with_server }
 import ./mold { Mold }
 import ./plain_model { plain_islands }
 import ./random_molds { height, random_mold, width }
 import ./resin { hose_capacity }
-import ./samples { layout_of, mold_of, plank, run, run_leak_test }
+import ./samples { layout_of, mold_of, plank, run, run_leak_test, sheet }
 
 // A strip of five cells under vacuum, whose vent is at cell 4 and whose inlet's hose is full.
 fn pumped_strip() -> (Grid, Resin, Air) {
@@ -102,6 +105,22 @@ test "resin plugs a leak that it covers" {
   air.make_way(grid, resin)
   exchange_for(edit air, 120, [4])
   expect air.highest_pressure() == full_vacuum
+}
+
+test "a slow leak lets in all of its air while resin is wetting another piece of cloth"
+    with scenarios {
+  set_time_limit(120s)
+  (rate, vent_command, pressure) =
+    each((50, "close", 10_500), (20, "close", 10_200), (1, "close", 10_010), (50, "open", 10_250))
+  ramp = "row{List.filled_by(99, x => " {x + 1}").join("")};"
+  layout = "{ramp.repeat(20)}{sheet(99, 1, 0)}{ramp}"
+    + "inlet a 0 10 98 10;vent v 0 0 98 0;vent w 0 21;sensor s 1 21"
+  with_server(() => {
+    create_tested("m", layout)
+    send_all(["open m a"])
+    send_all(["{vent_command} m w", "leak m 2 21 {rate}", "step m 600"])
+    expect number(item("sensors m", 0), "pressure") == pressure
+  })
 }
 
 // ## Boyle's law

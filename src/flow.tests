@@ -1,3 +1,5 @@
+import server/scenarios
+import ./client { create_request, create_tested, item, send, send_all, status_field, with_server }
 import ./mold { Mold }
 import ./samples { infusing, long_strip, mold_of, run, sheet }
 
@@ -60,6 +62,19 @@ test "resin favors no direction" {
   }
 }
 
+test "lines that cross a corner carry no resin over it" with scenarios {
+  with_server(() => {
+    layout = "row 2 0;row 0 2;inlet a 0 0;inlet b 0 0 1 1;vent edge 0 0 1 1"
+    send_all([create_request("corner", layout), "auto corner", "step corner 3600"])
+    expect status_field("corner", "test") == "passed"
+    expect send("a", "status corner").ends_with(" wet=1 dry=1 islands=0")
+    expect item("valves corner", 1).contains(" valve=closed ")
+    expect item("valves corner", 2).contains(" valve=open ")
+    expect send("a", "resin corner")
+      .starts_with("ok drawn=750000 cloth=250000 hoses=500000 traps=0 ")
+  })
+}
+
 // ## Feeding
 
 test "a feed line fills its hose before any cloth, and serves its cells in order" {
@@ -111,4 +126,22 @@ test "a vacuum line takes no resin until its last cell is wet, and then fills it
   expect mold.resin.vent_hoses[0] > 0
   while mold.resin.traps == [0] and not mold.has_set() { mold.tick() }
   expect mold.resin.vent_hoses == [2_000_000] and mold.resin.traps[0] > 0
+}
+
+test "a vacuum line vents both sides of wet cloth, and drains only once it's all wet"
+    with scenarios {
+  with_server(() => {
+    create_tested("strip", "row 2 2 2 2 2;inlet mid 2 0;vent edge 0 0 4 0")
+    send_all(["open strip mid", "step strip 20"])
+    expect item("map strip", 0) == "..#.." and status_field("strip", "islands") == "0"
+    expect item("valves strip", 1)
+      == "name=edge x=0 y=0 cloth=dry kind=vent valve=open hose=0 trap=0"
+
+    send_all(["close strip edge"])
+    expect item("map strip", 0) == "!!#!!" and status_field("strip", "islands") == "2"
+
+    send_all(["open strip edge", "step strip 580"])
+    expect item("valves strip", 1)
+      == "name=edge x=0 y=0 cloth=wet kind=vent valve=open hose=2500000 trap=9190076"
+  })
 }

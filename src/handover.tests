@@ -1,12 +1,34 @@
 // What happens when an operator hands the valves to automatic control.
 import random
+import server/scenarios
 import /test/replies { field, number }
+import ./client {
+  all_reports, create_request, create_tested, item, outcome, send, send_all, status_field,
+  with_server,
+}
 import ./mold { Mold }
 import ./random_molds { operate_at_random, random_mold }
 import ./reports
 import ./samples {
-  cued_strip, infusing, items, long_plank, mold_of, route_of, run, run_leak_test, sheet, two_lines,
+  cued_panel, cued_strip, infusing, items, long_plank, mold_of, panel, route_of, run, run_leak_test,
+  sheet, strip, two_lines,
 }
+
+test "automatic control keeps the valves until it's switched off" with scenarios {
+  with_server(() => {
+    send_all([create_request("blade", strip), "auto blade", "step blade 421"])
+    expect status_field("blade", "mode") == "auto" and status_field("blade", "phase") == "infusing"
+    expect outcome("b", "open blade mid") == "automatic"
+
+    send_all(["manual blade", "open blade mid", "close blade root"], connection: "b")
+    expect send("a", "valves blade").lines()[1..3] == [
+      "name=root x=0 y=0 cloth=dry kind=inlet valve=closed hose=100000",
+      "name=mid x=3 y=0 cloth=dry kind=inlet valve=open hose=0",
+    ]
+  })
+}
+
+// ## The valves that it sets
 
 test "automatic control carries on from wherever an operator has left the front" {
   for (seconds, expected) in [(1, [true, false, false]), (100, [false, true, false])] {
@@ -42,6 +64,31 @@ test "on taking over, it closes a later line that's partly wet, and a first that
   expect mold.inlet_is_open == [false, false, true]
 }
 
+test "on taking over, automatic control reopens the first line and closes one opened too soon"
+    with scenarios {
+  with_server(() => {
+    create_tested("taken", two_lines)
+    send_all(["open taken first", "step taken 7", "close taken first", "open taken second"])
+    send_all(["auto taken", "step taken 1"])
+    expect item("valves taken", 0).contains(" valve=open ")
+    expect item("valves taken", 1).ends_with(" valve=closed hose=0")
+  })
+}
+
+test "an operator may open an inlet before its cue, and automatic control closes it again"
+    with scenarios {
+  with_server(() => {
+    send_all([create_request("byhand", cued_panel), "auto byhand", "step byhand 600"])
+    send_all(["manual byhand", "open byhand mid", "step byhand 5"])
+    expect item("valves byhand", 1).ends_with(" valve=open hose=196115 cue=thick")
+
+    send_all(["auto byhand", "step byhand 1"])
+    expect item("valves byhand", 1).ends_with(" valve=closed hose=196115 cue=thick")
+  })
+}
+
+// ## When it's refused
+
 test "with only a cued inlet wet, it takes over just if that inlet's sensor is wet too" {
   for (sensor_x, is_accepted) in [(3, true), (6, false)] {
     var mold = infusing(cued_strip("3 0", sensor_x), "later")
@@ -58,6 +105,59 @@ test "with only a cued inlet wet, it takes over just if that inlet's sensor is w
     }
   }
 }
+
+// Makes a mold that has passed its test, and opens `mid` for these seconds.
+fn start_at_mid(mold: Str, layout: Str, seconds: Int) {
+  create_tested(mold, layout)
+  send_all(["open {mold} mid", "step {mold} {seconds}"])
+}
+
+test "auto is refused while it would close every inlet, and the operator may try again later"
+    with scenarios {
+  with_server(() => {
+    start_at_mid("m", cued_panel, 30)
+    before = all_reports("m")
+    expect outcome("a", "auto m") == "would_stall"
+    expect all_reports("m") == before
+    expect status_field("m", "mode") == "manual" and item("valves m", 1).contains(" valve=open ")
+
+    send_all(["step m 150"])
+    expect item("valves m", 0).contains(" cloth=wet ")
+    send_all(["auto m", "step m 1"])
+    expect item("valves m", 0).contains(" valve=open ")
+    expect item("valves m", 1).contains(" valve=closed ")
+  })
+}
+
+test "auto is accepted while no cloth is wet, once all of it is, and once the resin has set"
+    with scenarios {
+  with_server(() => {
+    start_at_mid("early", cued_panel, 5)
+    expect status_field("early", "wet") == "0"
+    send_all(["auto early", "step early 3600"])
+    expect send("a", "status early").contains(" wet=24 dry=0 ")
+    send_all(["manual early", "auto early"])
+
+    start_at_mid("late", cued_panel, 30)
+    send_all(["close late mid", "step late 14400"])
+    expect status_field("late", "phase") == "set" and status_field("late", "wet") == "1"
+    send_all(["auto late"])
+  })
+}
+
+test "auto is refused until all of a later line is wet" with scenarios {
+  with_server(() => {
+    start_at_mid("m", panel.replace("inlet mid 2 0", "inlet mid 4 0 2 2"), 9)
+    expect status_field("m", "wet") == "1" and item("route m mid", 2).ends_with("cloth=wet")
+    expect outcome("a", "auto m") == "would_stall"
+
+    send_all(["step m 21"])
+    expect item("valves m", 1).contains(" cloth=wet ")
+    send_all(["auto m"])
+  })
+}
+
+// ## Random molds
 
 // Works out from the replies whether resin has reached a later inlet, and any sensor that cues it.
 fn wet_inlet_and_cue(mold: Mold, inlet: Int) -> (Bool, Bool) {

@@ -1,4 +1,6 @@
-import ./samples { layout_of, sheet }
+import server/scenarios
+import ./client { create_request, outcome, send, with_server }
+import ./samples { layout_of, panel, sheet }
 
 test "a layout's lines may come in any order" {
   layout = layout_of("vent out 2 1;row 4 5 0;gel 600;;row 6 7 8;inlet in 0 0;sensor mid 1 1")
@@ -130,6 +132,27 @@ test "a line counts once toward the 64 of its kind" {
   expect refusal_of(full + ";{kind} extra 0 0 8 0") == :too_big
 }
 
+test "a line that's malformed, leaves the cloth or is one cell too many makes no mold"
+    with scenarios {
+  with_server(() => {
+    for (fittings, start, ending) in [
+      ("inlet a 0 0 2 0", "err no_cloth ", " name=a x=1 y=0"),
+      ("inlet a 0 0 2 0 9 0", "err no_cloth ", " name=a x=9 y=0"),
+      ("inlet a 0 0 2", "err bad_line ", ""),
+      ("inlet a 0 0;sensor s 0 0 0 0", "err bad_line ", ""),
+    ] {
+      reply = send("a", create_request("gap", "row 2 0 2;vent v 2 0;{fittings}"))
+      expect reply.starts_with(start) and reply.ends_with(ending)
+    }
+
+    inlets = List.filled_by(15, i => "inlet in-{i} 0 0 255 0;").join("")
+    full = "{sheet(256, 1, 2)}{inlets}vent out 0 0 255 0"
+    expect outcome("a", create_request("over", "{full};vent extra 0 0")) == "too_big"
+    expect outcome("a", create_request("full", full)) == "ok"
+    expect send("a", "list") == "ok 1\nfull"
+  })
+}
+
 // ## Cues
 
 const uncued: List<Text> = [
@@ -168,4 +191,23 @@ test "a cue has to name a later inlet that has no other, and a sensor" {
   ] {
     expect refusal_of("{cues};{uncued.join(";")}") == reason
   }
+}
+
+test "a cue that's misnamed, repeated or malformed makes no mold" with scenarios {
+  with_server(() => {
+    for (cues, reason) in [
+      ("cue root thick", "bad_cue"),
+      ("cue tip thick", "bad_cue"),
+      ("cue nope thick", "bad_cue"),
+      ("cue mid tip", "bad_cue"),
+      ("cue mid nope", "bad_cue"),
+      ("cue mid thick;cue mid thick", "duplicate"),
+      ("cue mid", "bad_line"),
+      ("cue mid thick thick", "bad_line"),
+    ] {
+      expect outcome("a", create_request("refused", "{panel};{cues}")) == reason
+    }
+
+    expect send("a", "list") == "ok 0"
+  })
 }

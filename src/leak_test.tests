@@ -1,4 +1,6 @@
-import ./samples { mold_of, plank, run, run_leak_test }
+import server/scenarios
+import ./client { create_request, outcome, send, send_all, status_field, with_server }
+import ./samples { mold_of, plank, run, run_leak_test, strip }
 
 test "a tight bag passes the leak test after seven minutes" {
   var mold = plank()
@@ -66,6 +68,20 @@ test "the leak test fails if the vents were never open" {
   mold.set_valve("tip", false)
   run_leak_test(edit mold)
   expect mold.leak_test == :failed(90_000)
+}
+
+test "a leak is reported, fails the test, and is patched" with scenarios {
+  with_server(() => {
+    send_all([create_request("blade", strip), "leak blade 4 0 250", "test blade"])
+    expect send("b", "leaks blade") == "ok 1\nx=4 y=0 rate=250 state=leaking"
+    expect outcome("b", "test blade") == "testing"
+    expect send("a", "step blade 420")
+      .starts_with("ok time=420 pace=0 mode=manual phase=dry test=failed loss=2500 pressure=12500")
+
+    send_all(["patch blade 4 0", "test blade", "step blade 420"])
+    expect send("b", "leaks blade") == "ok 0"
+    expect status_field("blade", "test") == "passed"
+  })
 }
 
 // ## What a pass stands for

@@ -1,8 +1,10 @@
 import random
+import server/scenarios
 import /test/replies { field, number }
+import ./client { create_request, outcome, send, send_all, status_field, with_server }
 import ./plain_model { all_cells, are_neighbors, is_dry_cell, is_wet_cell, plain_islands }
-import ./random_molds { operate_at_random, random_mold, width }
-import ./samples { infusing, items, mold_of, route_of, run, run_leak_test }
+import ./random_molds { height, operate_at_random, random_mold, width }
+import ./samples { cued_panel, infusing, items, mold_of, route_of, run, run_leak_test, sheet }
 
 fn notched_plank() -> Mold {
   mold_of(
@@ -80,6 +82,61 @@ test "an island's bounds take in cells to the left of its first" {
   mold.set_valve("out", false)
   expect write(mold, :islands)
     == "ok 1\nx=2 y=0 cells=4 pressure=100000 left=1 top=0 right=3 bottom=1"
+}
+
+test "only a cued inlet's line in the valves names a sensor" with scenarios {
+  with_server(() => {
+    send_all([create_request("cued", "{cued_panel};inlet side 3 0")])
+    expect send("a", "valves cued").lines() == [
+      "ok 4",
+      "name=root x=0 y=0 cloth=dry kind=inlet valve=closed hose=0",
+      "name=mid x=2 y=0 cloth=dry kind=inlet valve=closed hose=0 cue=thick",
+      "name=side x=3 y=0 cloth=dry kind=inlet valve=closed hose=0",
+      "name=tip x=7 y=0 cloth=dry kind=vent valve=open hose=0 trap=0",
+    ]
+  })
+}
+
+fn dry_route(points: [(Int, Int)]) -> Text {
+  listing(points.map(((x, y)) => "x={x} y={y} cloth=dry"))
+}
+
+test "a route lists a line's cells in the order of its path" with scenarios {
+  with_server(() => {
+    lines = "inlet feed 0 0 4 2;vent back 4 2 0 0;vent ring 0 0 4 0 4 2 0 2 0 0"
+    expect send("a", create_request("paths", sheet(5, 3, 2) + lines)) == "ok width=5 height=3"
+    expect send("a", "route paths feed") == dry_route([(0, 0), (1, 0), (2, 1), (3, 1), (4, 2)])
+    expect send("a", "route paths back") == dry_route([(4, 2), (3, 1), (2, 1), (1, 0), (0, 0)])
+    expect send("a", "route paths ring") == dry_route([
+      (0, 0),
+      (1, 0),
+      (2, 0),
+      (3, 0),
+      (4, 0),
+      (4, 1),
+      (4, 2),
+      (3, 2),
+      (2, 2),
+      (1, 2),
+      (0, 2),
+      (0, 1),
+    ])
+    expect outcome("a", "route paths nope") == "no_valve"
+  })
+}
+
+test "a route shows which cells are wet, under automatic control and once the resin has set"
+    with scenarios {
+  with_server(() => {
+    layout = "row 2 0;row 0 2;inlet a 0 0;vent edge 1 1 0 0;gel 100"
+    send_all([create_request("corner", layout), "auto corner"])
+    for (seconds, phase) in [(450, "infusing"), (100, "set")] {
+      send_all(["step corner {seconds}"])
+      expect status_field("corner", "phase") == phase
+      expect send("a", "route corner edge") == "ok 2\nx=1 y=1 cloth=dry\nx=0 y=0 cloth=wet"
+      expect send("a", "route corner a") == "ok 1\nx=0 y=0 cloth=wet"
+    }
+  })
 }
 
 // ## The listings against a plain model

@@ -15,6 +15,14 @@ pub fn sheet(width: Size, height: Size, thickness: Int = 4) -> Text {
   "row{" {thickness}".repeat(width)};".repeat(height)
 }
 
+// README.md's panel, without its cue and with it.
+pub const panel = "row 2 2 2 2 2 2 2 2;".repeat(2)
+  + "row 10 10 10 2 2 2 2 2;inlet root 0 0;inlet mid 2 0;vent tip 7 0;sensor thick 2 2"
+
+pub const cued_panel = "cue mid thick;" + panel
+
+pub const strip = "row 4 4 4 4 4 4;inlet root 0 0;inlet mid 3 0;vent tip 5 0;sensor probe 2 0"
+
 // Each line has a thick cell at its end, which takes the longest to wet.
 pub const two_lines =
   "row 2 2 20;".repeat(4) + "inlet first 0 0 2 0;inlet second 0 1 2 1;vent edge 0 3 2 3"

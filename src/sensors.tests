@@ -1,10 +1,49 @@
 // What a sensor reads.
 import random
+import server/scenarios
 import /test/replies { number }
+import ./client { create_tested, item, send_all, with_server }
 import ./mold { Mold }
 import ./plain_model { all_cells, are_neighbors, is_dry_cell }
 import ./random_molds { operate_at_random, random_mold }
-import ./samples { items, run_leak_test }
+import ./samples { items, run_leak_test, sheet }
+
+test "a sensor reads no lower than the air ahead of it, as resin arrives or afterwards"
+    with scenarios {
+  set_time_limit(120s)
+  row_count = each(1, 3)
+  y = row_count / 2
+  layout = "{sheet(12, row_count)}inlet a 0 0 0 {row_count - 1};vent v 11 0"
+    + ";sensor s 9 {y};sensor ahead 10 {y}"
+  with_server(() => {
+    create_tested("m", layout)
+    send_all(["close m v", "open m a"])
+    for _ in 420..2_400 {
+      send_all(["step m 1"])
+      if item("sensors m", 1).contains(" cloth=dry ") {
+        expect number(item("sensors m", 0), "pressure") >= number(item("sensors m", 1), "pressure")
+      }
+    }
+
+    expect 1_860 <= number(item("sensors m", 0), "arrived") <= 1_880
+  })
+}
+
+test "the last cell to be wetted reads the air that it displaced, and later falls to a vacuum"
+    with scenarios {
+  with_server(() => {
+    create_tested("m", "row 4 4 4 4;inlet a 0 0;vent v 3 0;sensor s 3 0")
+    send_all(["open m a", "leak m 3 0 10000", "step m 315"])
+    expect item("map m", 0) == "###."
+
+    send_all(["step m 1"])
+    expect item("sensors m", 0).ends_with(" arrived=736")
+      and number(item("sensors m", 0), "pressure") > 75_000
+
+    send_all(["close m a", "step m 1800"])
+    expect number(item("sensors m", 0), "pressure") < 11_000
+  })
+}
 
 // A wet cell's own pressure runs from a vacuum to the atmosphere's as it takes a quarter more
 // resin.
