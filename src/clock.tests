@@ -1,4 +1,6 @@
-import ./samples { medium_mold }
+import server/scenarios { wait }
+import ./client { all_reports, create_request, outcome, send_all, status_field, with_server }
+import ./samples { medium_mold, strip }
 import ./state { Pace }
 
 with Shared = state.new()
@@ -16,6 +18,8 @@ fn set_pace(name: Str, pace: Pace) {
 fn wait_for_first_batch(name: Str) {
   while time_of(name) == 0 { _ = tasks.yield_now() }
 }
+
+// ## Steps
 
 test "others act partway through a long step, and it stops when its mold is replaced" {
   create("blade")
@@ -39,6 +43,8 @@ test "a step that's cut short keeps the seconds that it had run" {
   )
   expect 0 < time_of("blade") < 86_400
 }
+
+// ## Paces
 
 test "each mold keeps its own pace, even one of several batches, and a pace can be changed" {
   for name in ["fast", "slow", "still"] { create(name) }
@@ -65,6 +71,54 @@ test "a paced mold that's also stepped counts the seconds of both" {
 
   expect time_of("blade") == 3_600 + 2 * 2_500
 }
+
+test "a paced mold runs by itself until it's stopped, and ends up just as a stepped one does"
+    with scenarios {
+  with_server(() => {
+    for name in ["paced", "stepped"] { send_all([create_request(name, strip), "auto {name}"]) }
+
+    // The reply takes a tenth of a second, so the clock runs for exactly ten.
+    expect outcome("a", "pace paced 60") == "ok"
+    wait(9900ms)
+    expect outcome("a", "pace paced 0") == "ok"
+    wait(5s)
+    expect (status_field("paced", "time"), status_field("stepped", "time")) == ("600", "0")
+
+    expect outcome("a", "step stepped 600") == "ok"
+    expect all_reports("paced") == all_reports("stepped")
+  })
+}
+
+test "a new mold doesn't take on the pace of one that was removed" with scenarios {
+  with_server(() => {
+    send_all([create_request("blade", strip), "pace blade 3600"])
+    wait(2s)
+    expect status_field("blade", "pace") == "3600" and status_field("blade", "time") != "0"
+
+    expect outcome("a", "remove blade") == "ok"
+    wait(2s)
+    expect outcome("a", create_request("blade", strip)) == "ok"
+    wait(2s)
+    expect (status_field("blade", "pace"), status_field("blade", "time")) == ("0", "0")
+  })
+}
+
+test "a mold that's slowed down partway through a second doesn't run on at its old pace" {
+  create("blade")
+  set_pace("blade", 3_600)
+  tasks.cancel_when(() => {
+    _ = tasks.sleep(1s)
+    wait_for_first_batch("blade")
+    set_pace("blade", 1)
+    slowed_at = time_of("blade")
+    expect slowed_at < 3_600
+
+    _ = tasks.sleep(1500ms)
+    expect time_of("blade") == slowed_at + 1
+  }, keep_pace)
+}
+
+// ## A server that stalls
 
 // A process that's held up finds that the clock has moved on without it.
 shared type HeldUpClock { lost: Duration = 0s }
@@ -112,20 +166,5 @@ test "however the server stalls, a mold advances just once in each real second t
         _ = tasks.sleep(200ms)
       }
     }
-  }, keep_pace)
-}
-
-test "a mold that's slowed down partway through a second doesn't run on at its old pace" {
-  create("blade")
-  set_pace("blade", 3_600)
-  tasks.cancel_when(() => {
-    _ = tasks.sleep(1s)
-    wait_for_first_batch("blade")
-    set_pace("blade", 1)
-    slowed_at = time_of("blade")
-    expect slowed_at < 3_600
-
-    _ = tasks.sleep(1500ms)
-    expect time_of("blade") == slowed_at + 1
   }, keep_pace)
 }
