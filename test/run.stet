@@ -1,5 +1,5 @@
 // Runs the built server, for what a simulation can't show: real sockets, the largest mold, and how
-// it treats other clients while it's busy.
+// it treats other clients while it's busy. Each check makes its own molds.
 import exec
 import net
 import settings
@@ -22,15 +22,23 @@ fn ask(edit connection: Connection, request: Str) -> Text {
   reply
 }
 
+fn ask_all(edit connection: Connection, requests: [Text]) {
+  for request in requests { _ = ask(edit connection, request) }
+}
+
 fn ask_for_list(edit connection: Connection, request: Str) -> List<Text> {
   count = ask(edit connection, request).trim_prefix("ok ").to_int() else panic("no count")
   List.filled_by(count, _ => read_line(edit connection))
 }
 
+fn start_example(edit client: Connection) {
+  ask_all(edit client, [example.utf8_lossy().trim_end(), "auto blade"])
+}
+
 fn infuse_example(edit client: Connection) {
-  _ = ask(edit client, example.utf8_lossy().trim_end())
-  _ = ask(edit client, "auto blade")
+  start_example(edit client)
   check(ask(edit client, "step blade 5400").ends_with("dry=0 islands=0"), "the example is wetted")
+  _ = ask(edit client, "remove blade")
 }
 
 fn front_of(rows: [Text]) -> List<Text> {
@@ -47,16 +55,20 @@ fn front_of(rows: [Text]) -> List<Text> {
   front
 }
 
-// Opens all 64 inlets at once, which traps many islands.
-fn infuse_largest(edit client: Connection) {
+// Makes the largest mold, and opens all 64 of its inlets at once, which traps many islands.
+fn start_largest(edit client: Connection) {
   var request = "create big\ngel 86400\n" + "row{" 10".repeat(256)}\n".repeat(64)
   for i in 0..64 {
     request.add("inlet in-{i} {4 * i} {i % 4 * 4}\n")
     request.add("vent out-{i} {4 * i} 63\nsensor at-{i} {4 * i} 20\n")
   }
 
-  for line in [request + "end", "test big", "step big 420"] { _ = ask(edit client, line) }
+  ask_all(edit client, [request + "end", "test big", "step big 420"])
   for i in 0..64 { _ = ask(edit client, "open big in-{i}") }
+}
+
+fn infuse_largest(edit client: Connection) {
+  start_largest(edit client)
   status = ask(edit client, "step big 2000")
 
   used = ask(edit client, "resin big")
@@ -77,6 +89,7 @@ fn infuse_largest(edit client: Connection) {
   check(front == front_of(rows), "the front is the one on the map")
   check(ask_for_list(edit client, "valves big").size == 128, "the valves")
   check(ask_for_list(edit client, "sensors big").size == 64, "the sensors")
+  _ = ask(edit client, "remove big")
 }
 
 // One feed line winds through all but one of the 4,096 cells that a mold's valves may cover.
@@ -85,11 +98,12 @@ fn infuse_longest_line(edit client: Connection) {
   turns = List.filled_by(16, y => if y % 2 == 0 { "0 {y} 255 {y}" } else { "255 {y} 0 {y}" })
   points = turns.join(" ").trim_suffix(" 0 15") + " 1 15"
   _ = ask(edit client, "create wound\n{rows}inlet feed {points}\nvent out 0 63\nend")
-  for line in ["auto wound", "step wound 500"] { _ = ask(edit client, line) }
+  ask_all(edit client, ["auto wound", "step wound 500"])
 
   route = ask_for_list(edit client, "route wound feed")
   check(route.size == 4_095 and route.all(line => line.ends_with("cloth=wet")), "the route")
   check(number(ask(edit client, "resin wound"), "hoses") == 4_095 * 500_000, "the hose")
+  _ = ask(edit client, "remove wound")
 
   // The longest layout can cover millions of cells.
   zigzag = List.filled_by(18, i => " {i % 2 * 255} {3 * i}").join("")
@@ -105,15 +119,15 @@ fn infuse_most_cues(edit client: Connection) {
     if i > 0 { layout.add("cue in-{i} at-{i}\n") }
   }
 
-  for line in ["create cued\n{layout}end", "auto cued", "step cued 500"] {
-    _ = ask(edit client, line)
-  }
+  ask_all(edit client, ["create cued\n{layout}end", "auto cued", "step cued 500"])
 
   valves = ask_for_list(edit client, "valves cued")
   for i in 1..64 {
     check(valves[i].ends_with(" cue=at-{i}"), valves[i])
     check(valves[i].contains(" valve=open ") == (i % 2 == 0), valves[i])
   }
+
+  _ = ask(edit client, "remove cued")
 
   // These bring the layout to its limit of 1,024 lines.
   client.send("create over\n{layout}{"cue in-63 at-63\n".repeat(768)}end\n")
@@ -122,8 +136,8 @@ fn infuse_most_cues(edit client: Connection) {
 
 // Makes a mold that has passed its test, works its valves, and runs it until the resin sets.
 fn islands_once_set(edit client: Connection, layout: Str, valve_lines: [Text]) -> List<Text> {
-  for line in ["create m\n{layout}end", "test m", "step m 420"] { _ = ask(edit client, line) }
-  for line in valve_lines { _ = ask(edit client, line) }
+  ask_all(edit client, ["create m\n{layout}end", "test m", "step m 420"])
+  ask_all(edit client, valve_lines)
   _ = ask(edit client, "step m 14400")
   islands = ask_for_list(edit client, "islands m")
   _ = ask(edit client, "remove m")
@@ -154,10 +168,14 @@ fn infuse_largest_sealed(edit client: Connection) {
   check(15_000 <= number(island, "pressure") <= 16_000, island)
 }
 
+fn time_of(edit client: Connection, mold: Str) -> Int {
+  number(ask(edit client, "status {mold}"), "time")
+}
+
 // Returns once a mold's clock has passed a time.
 fn watch(edit client: Connection, mold: Str, time: Int) {
   for _ in 0..600 {
-    if number(ask(edit client, "status {mold}"), "time") > time { return }
+    if time_of(edit client, mold) > time { return }
     _ = tasks.sleep(100ms)
   }
 
@@ -167,21 +185,42 @@ fn watch(edit client: Connection, mold: Str, time: Int) {
 // The largest mold takes most of a real second over a pace of 3,600, and is slowed partway through.
 fn slow_down_largest(edit client: Connection) {
   layout = "row{" 2".repeat(256)}\n".repeat(64) + "inlet a 0 0 0 63\nvent v 255 0\ngel 3000\n"
-  for line in ["create m\n{layout}end", "auto m", "step m 420", "pace m 3600"] {
-    _ = ask(edit client, line)
-  }
+  ask_all(edit client, ["create m\n{layout}end", "auto m", "step m 420", "pace m 3600"])
 
   watch(edit client, "m", 420)
   _ = ask(edit client, "pace m 1")
   start = Clock.monotonic()
-  first = number(ask(edit client, "status m"), "time")
+  first = time_of(edit client, "m")
   _ = tasks.sleep(1s)
-  second = number(ask(edit client, "status m"), "time")
+  second = time_of(edit client, "m")
 
   // That's at most 2, unless this machine has held the script up.
   most = (Clock.monotonic() - start).seconds() + 1
   check(second - first <= most, "a slowed mold ran from {first} to {second}")
   _ = ask(edit client, "remove m")
+}
+
+// Gives the server more than it can keep up with. It still has to answer, run a small mold, and
+// stop.
+fn overload_and_shut_down(edit client: Connection, port: net.Port, server: exec.Child) {
+  start_example(edit client)
+  start_largest(edit client)
+  before_step = time_of(edit client, "big")
+
+  socket = net.connect("127.0.0.1", port)
+  var stepper = listener.wrap_outgoing(socket.id(), 60s)
+  stepper.send("step big 86400\n")
+  stepper.flush()
+  watch(edit client, "big", before_step)
+
+  // The small mold starts from 0, so it takes three beats to pass twice its pace.
+  small_pace = 100
+  ask_all(edit client, ["pace big 3600", "pace blade {small_pace}"])
+  watch(edit client, "blade", 2 * small_pace)
+
+  // A shutdown cuts the long step short, and says so.
+  check(exec.stop(server, :term, 10s) is :exited(0), "the server stops cleanly")
+  check(read_line(edit stepper).starts_with("err stopping"), "the step is told of the shutdown")
 }
 
 fn main() {
@@ -192,8 +231,8 @@ fn main() {
     else panic("the server didn't start")
   if Exec.stream(server, :output)?.next() is none { panic("the server didn't start") }
 
-  first_socket = net.connect("127.0.0.1", port)
-  var client = listener.wrap_outgoing(first_socket.id(), 60s)
+  socket = net.connect("127.0.0.1", port)
+  var client = listener.wrap_outgoing(socket.id(), 60s)
   infuse_example(edit client)
   infuse_largest(edit client)
   infuse_longest_line(edit client)
@@ -201,17 +240,5 @@ fn main() {
   infuse_beside_other_piece(edit client)
   infuse_largest_sealed(edit client)
   slow_down_largest(edit client)
-
-  // Give the server more than it can keep up with. It still has to answer, and run a small mold.
-  second_socket = net.connect("127.0.0.1", port)
-  var stepper = listener.wrap_outgoing(second_socket.id(), 60s)
-  stepper.send("step big 86400\n")
-  stepper.flush()
-  watch(edit client, "big", 2_420)
-  for line in ["pace big 3600", "pace blade 100"] { _ = ask(edit client, line) }
-  watch(edit client, "blade", 5_600)
-
-  // A shutdown cuts the long step short, and says so.
-  check(exec.stop(server, :term, 10s) is :exited(0), "the server stops cleanly")
-  check(read_line(edit stepper).starts_with("err stopping"), "the step is told of the shutdown")
+  overload_and_shut_down(edit client, port, server)
 }
