@@ -3,7 +3,7 @@ import ./client { create_request, item, send, send_all, status_field, step_to, w
 import ./mold { Mold }
 import ./samples {
   cued_panel, cued_strip, infusing, long_plank, mold_of, panel, run, run_leak_test, sheet,
-  two_lines,
+  short_strip, two_lines,
 }
 
 fn run_by_hand(inlets: [Str]) -> Mold {
@@ -51,6 +51,20 @@ test "automatic control waits after a failed test, and tests again once the bag 
   mold.set_leak(3, 3, none)
   run(edit mold, 421)
   expect mold.inlet_is_open == [true, false, false]
+}
+
+test "an operator may repeat a failed test under automatic control" with scenarios {
+  with_server(() => {
+    send_all([create_request("m", short_strip), "close m v", "test m", "step m 420"])
+    send_all(["auto m", "step m 1000"])
+    expect send("a", "status m").contains(" phase=dry test=failed loss=90000 pressure=10000 ")
+
+    send_all(["test m", "step m 420"])
+    expect send("a", "status m").contains(" phase=dry test=passed loss=0 ")
+
+    send_all(["step m 1"])
+    expect status_field("m", "phase") == "infusing"
+  })
 }
 
 // ## Vents

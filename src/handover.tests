@@ -30,6 +30,20 @@ test "automatic control keeps the valves until it's switched off" with scenarios
 
 // ## The valves that it sets
 
+test "auto moves no valve until a second passes" with scenarios {
+  with_server(() => {
+    create_tested("m", cued_panel)
+    send_all(["open m mid", "auto m"])
+    expect status_field("m", "mode") == "auto"
+    expect item("valves m", 0).contains(" valve=closed ")
+    expect item("valves m", 1).contains(" valve=open ")
+
+    send_all(["step m 1"])
+    expect item("valves m", 0).ends_with(" valve=open hose=50000")
+    expect item("valves m", 1).ends_with(" valve=closed hose=0 cue=thick")
+  })
+}
+
 test "automatic control carries on from wherever an operator has left the front" {
   for (seconds, expected) in [(1, [true, false, false]), (100, [false, true, false])] {
     var mold = infusing(long_plank(), "mid")

@@ -1,6 +1,6 @@
 import server/scenarios
 import ./client { create_request, outcome, send, send_all, status_field, with_server }
-import ./samples { mold_of, plank, run, run_leak_test, strip }
+import ./samples { mold_of, plank, run, run_leak_test, short_strip, strip }
 
 test "a tight bag passes the leak test after seven minutes" {
   var mold = plank()
@@ -150,4 +150,20 @@ test "closing an inlet doesn't mix the resin, so a puncture still voids the pass
   mold.set_valve("root", false)
   mold.set_leak(3, 3, 500)
   expect mold.resin_age is none and mold.leak_test == :untested
+}
+
+test "a pass outlasts the vacuum, and the resin then ages without flowing until a vent opens"
+    with scenarios {
+  with_server(() => {
+    send_all([create_request("m", short_strip), "leak m 1 0 100", "test m", "step m 420"])
+    send_all(["close m v", "step m 54000"])
+    expect send("a", "status m").contains(" test=passed loss=1000 pressure=100000 ")
+
+    send_all(["open m a", "step m 60"])
+    expect send("a", "resin m") == "ok drawn=0 cloth=0 hoses=0 traps=0 age=60 viscosity=200"
+
+    send_all(["open m v", "step m 60"])
+    expect send("a", "resin m")
+      == "ok drawn=1586223 cloth=1086223 hoses=500000 traps=0 age=120 viscosity=200"
+  })
 }

@@ -4,7 +4,9 @@ import /test/replies { field, number }
 import ./client { create_request, outcome, send, send_all, status_field, with_server }
 import ./plain_model { all_cells, are_neighbors, is_dry_cell, is_wet_cell, plain_islands }
 import ./random_molds { height, operate_at_random, random_mold, width }
-import ./samples { cued_panel, infusing, items, mold_of, route_of, run, run_leak_test, sheet }
+import ./samples {
+  cued_panel, infusing, items, mold_of, route_of, run, run_leak_test, sheet, short_strip,
+}
 
 fn notched_plank() -> Mold {
   mold_of(
@@ -82,6 +84,19 @@ test "an island's bounds take in cells to the left of its first" {
   mold.set_valve("out", false)
   expect write(mold, :islands)
     == "ok 1\nx=2 y=0 cells=4 pressure=100000 left=1 top=0 right=3 bottom=1"
+}
+
+test "leaks are listed in the order that they were made" with scenarios {
+  with_server(() => {
+    send_all([create_request("m", short_strip), "leak m 2 0 10", "leak m 0 0 20", "leak m 1 0 30"])
+    send_all(["leak m 2 0 40", "patch m 0 0", "leak m 0 0 50"])
+    expect send("a", "leaks m").lines() == [
+      "ok 3",
+      "x=2 y=0 rate=40 state=leaking",
+      "x=1 y=0 rate=30 state=leaking",
+      "x=0 y=0 rate=50 state=leaking",
+    ]
+  })
 }
 
 test "only a cued inlet's line in the valves names a sensor" with scenarios {

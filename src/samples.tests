@@ -21,6 +21,8 @@ pub const panel = "row 2 2 2 2 2 2 2 2;".repeat(2)
 
 pub const cued_panel = "cue mid thick;" + panel
 
+pub const short_strip = "row 4 4 4 4;inlet a 0 0;vent v 3 0"
+
 pub const strip = "row 4 4 4 4 4 4;inlet root 0 0;inlet mid 3 0;vent tip 5 0;sensor probe 2 0"
 
 // Each line has a thick cell at its end, which takes the longest to wet.

@@ -6,7 +6,7 @@ import ./client { create_tested, item, send_all, with_server }
 import ./mold { Mold }
 import ./plain_model { all_cells, are_neighbors, is_dry_cell }
 import ./random_molds { operate_at_random, random_mold }
-import ./samples { items, run_leak_test, sheet }
+import ./samples { items, run_leak_test, sheet, short_strip }
 
 test "a sensor reads no lower than the air ahead of it, as resin arrives or afterwards"
     with scenarios {
@@ -32,7 +32,7 @@ test "a sensor reads no lower than the air ahead of it, as resin arrives or afte
 test "the last cell to be wetted reads the air that it displaced, and later falls to a vacuum"
     with scenarios {
   with_server(() => {
-    create_tested("m", "row 4 4 4 4;inlet a 0 0;vent v 3 0;sensor s 3 0")
+    create_tested("m", "{short_strip};sensor s 3 0")
     send_all(["open m a", "leak m 3 0 10000", "step m 315"])
     expect item("map m", 0) == "###."
 
@@ -42,6 +42,17 @@ test "the last cell to be wetted reads the air that it displaced, and later fall
 
     send_all(["close m a", "step m 1800"])
     expect number(item("sensors m", 0), "pressure") < 11_000
+  })
+}
+
+test "a sensor that's wetted in the resin's last second keeps that reading" with scenarios {
+  with_server(() => {
+    create_tested("m", "row 10;inlet a 0 0;vent v 0 0;sensor s 0 0;gel 10")
+    send_all(["open m a", "leak m 0 0 5000"])
+    for seconds in [10, 100] {
+      send_all(["step m {seconds}"])
+      expect item("sensors m", 0) == "name=s x=0 y=0 cloth=wet pressure=91405 arrived=430"
+    }
   })
 }
 

@@ -1,6 +1,6 @@
 import server/scenarios { close, wait, write_bytes }
 import ./client { all_reports, create_request, outcome, send, send_all, status_field, with_server }
-import ./samples { mold_of, run, strip }
+import ./samples { mold_of, run, short_strip, strip }
 
 with scenarios
 
@@ -12,6 +12,16 @@ test "an unknown command closes the connection, and the lines after it aren't ru
     expect reply.bytes() == "err unknown there's no such command\n"
     expect reply.is_closed()
     expect outcome("b", create_request("blade", strip)) == "ok"
+  })
+}
+
+test "a request's line may be 2,048 bytes, not counting its ending" {
+  ending = each("\n", "\r\n")
+  with_server(() => {
+    expect write_bytes("a", "list".pad_end(2_048) + ending, 1s).bytes() == "ok 0\n"
+
+    reply = write_bytes("a", "list".pad_end(2_049) + ending, 1s)
+    expect reply.bytes().starts_with("err too_long ") and reply.is_closed()
   })
 }
 
@@ -114,6 +124,25 @@ test "a refused command is told why, and changes nothing" {
     }
 
     expect all_reports("blade") == before
+  })
+}
+
+test "when two refusals apply, the same one always wins" {
+  with_server(() => {
+    send_all([create_request("m", "{short_strip};gel 100"), "auto m"])
+    expect outcome("a", "close m nope") == "automatic"
+
+    send_all(["step m 520"])
+    expect status_field("m", "phase") == "set"
+    for (request, reason) in [
+      ("close m a", "set"),
+      ("close m nope", "set"),
+      ("leak m 9 0 5", "no_cloth"),
+      ("patch m 1 0", "set"),
+      ("test m", "mixed"),
+    ] {
+      expect outcome("a", request) == reason
+    }
   })
 }
 

@@ -9,6 +9,9 @@ import ./replies { number }
 
 const example: [u8] = embed "../examples/blade.txt"
 
+// The largest sheet, fed along its left edge.
+const edge_fed = "row{" 2".repeat(256)}\n".repeat(64) + "inlet a 0 0 0 63\nvent v 255 0\n"
+
 fn check(is_right: Bool, what: Str) {
   if not is_right { panic("wrong: {what}") }
 }
@@ -184,8 +187,7 @@ fn watch(edit client: Connection, mold: Str, time: Int) {
 
 // The largest mold takes most of a real second over a pace of 3,600, and is slowed partway through.
 fn slow_down_largest(edit client: Connection) {
-  layout = "row{" 2".repeat(256)}\n".repeat(64) + "inlet a 0 0 0 63\nvent v 255 0\ngel 3000\n"
-  ask_all(edit client, ["create m\n{layout}end", "auto m", "step m 420", "pace m 3600"])
+  ask_all(edit client, ["create m\n{edge_fed}gel 3000\nend", "auto m", "step m 420", "pace m 3600"])
 
   watch(edit client, "m", 420)
   _ = ask(edit client, "pace m 1")
@@ -197,6 +199,26 @@ fn slow_down_largest(edit client: Connection) {
   // That's at most 2, unless this machine has held the script up.
   most = (Clock.monotonic() - start).seconds() + 1
   check(second - first <= most, "a slowed mold ran from {first} to {second}")
+  _ = ask(edit client, "remove m")
+}
+
+// Sends a request on a new connection, and closes that without reading the reply.
+fn send_and_hang_up(port: net.Port, request: Str) {
+  socket = net.connect("127.0.0.1", port)
+  var connection = listener.wrap_outgoing(socket.id(), 60s)
+  connection.send("{request}\n")
+  connection.flush()
+}
+
+fn step_outlasts_its_client(edit client: Connection, port: net.Port) {
+  ask_all(edit client, ["create m\n{edge_fed}end", "auto m"])
+  send_and_hang_up(port, "step m 3000")
+  watch(edit client, "m", 2_999)
+  status = ask(edit client, "status m")
+  check(number(status, "time") == 3_000 and number(status, "wet") == 960, status)
+
+  _ = tasks.sleep(1s)
+  check(ask(edit client, "status m") == status, "the mold stays where the step left it")
   _ = ask(edit client, "remove m")
 }
 
@@ -240,5 +262,6 @@ fn main() {
   infuse_beside_other_piece(edit client)
   infuse_largest_sealed(edit client)
   slow_down_largest(edit client)
+  step_outlasts_its_client(edit client, port)
   overload_and_shut_down(edit client, port, server)
 }
