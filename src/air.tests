@@ -5,14 +5,14 @@ import ./client { create_tested, item, send_all, with_server }
 import ./mold { Mold }
 import ./plain_model { plain_islands }
 import ./random_molds { height, random_mold, width }
-import ./resin { hose_capacity }
+import ./resin { hose_capacity_per_cell }
 import ./samples { layout_of, mold_of, plank, run, run_leak_test, sheet }
 
 // A strip of five cells under vacuum, whose vent is at cell 4 and whose inlet's hose is full.
 fn pumped_strip() -> (Grid, Resin, Air) {
   layout = layout_of("row 1 1 1 1 1;inlet in 0 0;vent out 4 0")
   var resin = Resin(layout), air = Air(layout.grid, resin)
-  resin.draw(0, 0, hose_capacity)
+  resin.draw(0, 0, hose_capacity_per_cell)
   expect air.highest_pressure() == atmosphere
 
   exchange_for(edit air, 120, [4])

@@ -1,14 +1,13 @@
 // Automatic control's policy: which valves it wants open, given where the resin is.
-import ./layout { Layout }
+import ./layout { Inlet, Layout }
 import ./resin { Resin, has_wet }
 
 // A later inlet waits for resin to reach all of its cells, and its sensor too if it has a cue. The
 // first starts the infusion, and wets its own cells unevenly, so one of them is enough. If an
 // operator has started somewhere else, it waits for that one.
 pub fn wants_inlet_open(layout: Layout, resin: Resin, inlet: Int) -> Bool {
-  if layout.cues[inlet] is some(sensor) and not resin.is_wet(sensor.cells[0]) { return false }
-
-  cells = layout.inlets[inlet].cells
+  Inlet { cells, cue, .. } = layout.inlets[inlet]
+  if cue is some(sensor) and not resin.is_wet(layout.sensors[sensor].cell) { return false }
   if inlet > 0 { return resin.are_all_wet(cells) }
   cells.any(cell => resin.is_wet(cell)) or not has_wet_cloth(resin)
 }

@@ -11,8 +11,14 @@ const max_valve_cells = 4_096
 pub type GelTime = Int where 1 <= it <= 86_400
 const default_gel_time = 14_400
 
-// An inlet, a vent or a sensor, and the cells under it in the order of its path. A sensor has one.
-pub data Fitting { name: Name, cells: List<Size> } where not cells.is_empty()
+// The cells under an inlet or a vent are in the order of its path. A cue is the place, in
+// `Layout.sensors`, of the sensor that automatic control waits for.
+pub data Inlet { name: Name, cells: List<Size>, cue: Size? = none } where not cells.is_empty()
+pub data Vent { name: Name, cells: List<Size> } where not cells.is_empty()
+pub data Sensor { name: Name, cell: Size }
+
+// An inlet or a vent, by its place in the layout.
+pub type Valve = inlet(Size) | vent(Size)
 
 // A layout is refused with this, in place of a plain `no_cloth`, so that the client can be told
 // where.
@@ -20,38 +26,55 @@ pub data OffCloth { name: Name, x: Int, y: Int }
 
 pub type Layout {
   pub readonly grid: Grid,
-  pub readonly inlets: List<Fitting>,  // Automatic control begins with the first.
-  pub readonly vents: List<Fitting>,
-  pub readonly sensors: List<Fitting>,
-  pub readonly cues: List<Fitting?>,  // For each inlet, the sensor that it's tied to.
+  pub readonly inlets: List<Inlet>,  // Automatic control begins with the first.
+  pub readonly vents: List<Vent>,
+  pub readonly sensors: List<Sensor>,
   pub readonly gel_time: GelTime,
 }
-  // Only a later inlet has a cue.
-  claim @cues.size == @inlets.size and @cues.size > 0 and @cues[0] is none
+  // Only a later inlet has a cue, and it's always to one of the sensors.
+  claim @inlets.size > 0 and @inlets[0].cue is none
+  claim every inlet in @inlets {
+    if inlet.cue is some(sensor) { sensor < @sensors.size }
+  }
 
 // A `cue` line as it was written, before its names are looked up.
 type CueLine { inlet: Text, sensor: Text }
 
-// Returns the inlet or the vent of this name.
-pub fn Layout.valve(self, name: Str) -> read Fitting fails Refusal {
-  if @inlets.first_where(inlet => inlet.name == name) is some(inlet) { return inlet }
-  @vents.first_where(vent => vent.name == name) else fail Refusal.no_valve
+pub fn Layout.valve(self, name: Str) -> Valve {
+  if @inlets.find_where(inlet => inlet.name == name) is some(index) { return :inlet(index) }
+  :vent(@vents.find_where(vent => vent.name == name) else fail Refusal.no_valve)
 }
 
-pub fn Layout.valve_cell_count(self) -> Int { count_cells(@inlets) + count_cells(@vents) }
+pub fn Layout.cells_under(self, valve: Valve) -> [Size] {
+  match valve {
+    :inlet(index) => @inlets[index].cells
+    :vent(index) => @vents[index].cells
+  }
+}
+
+pub fn Layout.valve_cell_count(self) -> Int { count_cells(@inlets, @vents) }
 
 // Reads the lines between `create` and `end`, which may come in any order.
 pub fn parse(lines: [Text]) -> Layout {
   grid = parse_grid(lines)
-  var inlets = List<Fitting>(), vents = List<Fitting>(), sensors = List<Fitting>()
+  var inlets = List<Inlet>(), vents = List<Vent>(), sensors = List<Sensor>()
   var cue_lines = List<CueLine>(), gel_time: GelTime? = none
   for line in lines {
     words = line.words().list()
     match words {
       [] | ["row", ..] => {}
-      ["inlet", name, ..] => inlets.push(parse_fitting(grid, name, words[2..]))
-      ["vent", name, ..] => vents.push(parse_fitting(grid, name, words[2..]))
-      ["sensor", name, _, _] => sensors.push(parse_fitting(grid, name, words[2..]))
+      ["inlet", word, ..] => {
+        (name, cells) = parse_valve(grid, word, words[2..])
+        inlets.push(Inlet { name, cells })
+      }
+      ["vent", word, ..] => {
+        (name, cells) = parse_valve(grid, word, words[2..])
+        vents.push(Vent { name, cells })
+      }
+      ["sensor", word, x, y] => {
+        name = parse_name(word)
+        sensors.push(Sensor { name, cell: cell_under(grid, name, parse_point(x, y)) })
+      }
       ["cue", inlet, sensor] => cue_lines.push(CueLine { inlet, sensor })
       ["gel", seconds] => {
         if gel_time is not none { fail Refusal.duplicate }
@@ -63,31 +86,30 @@ pub fn parse(lines: [Text]) -> Layout {
 
   if inlets.is_empty() or vents.is_empty() { fail Refusal.incomplete }
   if max(inlets.size, max(vents.size, sensors.size)) > max_fittings { fail Refusal.too_big }
-  if count_cells(inlets) + count_cells(vents) > max_valve_cells { fail Refusal.too_big }
+  if count_cells(inlets, vents) > max_valve_cells { fail Refusal.too_big }
 
-  names = (inlets + vents + sensors).map(fitting => fitting.name)
+  names = inlets.map(inlet => inlet.name)
+    + vents.map(vent => vent.name)
+    + sensors.map(sensor => sensor.name)
   if Set.of(names).size < names.size { fail Refusal.duplicate }
 
-  cues = resolve_cues(cue_lines, inlets, sensors)
-  Layout { grid, inlets, vents, sensors, cues, gel_time: gel_time else default_gel_time }
+  for line in cue_lines { add_cue(edit inlets, sensors, line) }
+  Layout { grid, inlets, vents, sensors, gel_time: gel_time else default_gel_time }
 }
 
 // The first inlet starts the infusion, so it can't wait for a sensor.
-fn resolve_cues(lines: [CueLine], inlets: [Fitting], sensors: [Fitting]) -> List<Fitting?> {
-  var cues: List<Fitting?> = List.filled(inlets.size, none)
-  for line in lines {
-    inlet = inlets.find_where(each => each.name == line.inlet) else fail Refusal.bad_cue
-    sensor = sensors.first_where(each => each.name == line.sensor) else fail Refusal.bad_cue
-    if inlet == 0 { fail Refusal.bad_cue }
-    if cues[inlet] is not none { fail Refusal.duplicate }
-    cues[inlet] = sensor
-  }
-
-  cues
+fn add_cue(edit inlets: [Inlet], sensors: [Sensor], line: CueLine) {
+  inlet = inlets.find_where(each => each.name == line.inlet) else fail Refusal.bad_cue
+  sensor = sensors.find_where(each => each.name == line.sensor) else fail Refusal.bad_cue
+  if inlet == 0 { fail Refusal.bad_cue }
+  if inlets[inlet].cue is not none { fail Refusal.duplicate }
+  inlets[inlet].cue = sensor
 }
 
-// A cell that several fittings share counts once for each.
-fn count_cells(fittings: [Fitting]) -> Int { fittings.sum(fitting => fitting.cells.size) }
+// A cell that several valves share counts once for each.
+fn count_cells(inlets: [Inlet], vents: [Vent]) -> Int {
+  inlets.sum(inlet => inlet.cells.size) + vents.sum(vent => vent.cells.size)
+}
 
 fn parse_grid(lines: [Text]) -> Grid {
   var rows = List<List<Thickness>>()
@@ -103,11 +125,13 @@ fn parse_thickness(word: Str) -> Thickness {
   Thickness.of(parse_number(word)) else fail Refusal.bad_number
 }
 
-fn parse_fitting(grid: Grid, name_word: Str, numbers: [Str]) -> Fitting {
+fn parse_point(x: Str, y: Str) -> Point { Point { x: parse_number(x), y: parse_number(y) } }
+
+// Returns an inlet's or a vent's name, and the cells under it.
+fn parse_valve(grid: Grid, name_word: Str, numbers: [Str]) -> (Name, List<Size>) {
   if numbers.is_empty() or numbers.size % 2 != 0 { fail Refusal.bad_line }
   name = parse_name(name_word)
-  points =
-    numbers.chunks(2).map(pair => Point { x: parse_number(pair[0]), y: parse_number(pair[1]) })
+  points = numbers.chunks(2).map(pair => parse_point(pair[0], pair[1]))
 
   // The listed points are checked first, which also keeps every leg within the grid.
   for point in points { _ = cell_under(grid, name, point) }
@@ -118,7 +142,7 @@ fn parse_fitting(grid: Grid, name_word: Str, numbers: [Str]) -> Fitting {
     if not replace(edit is_passed[cell], true) { cells.push(cell) }
   })
 
-  Fitting { name, cells }
+  (name, cells)
 }
 
 fn cell_under(grid: Grid, name: Name, point: Point) -> Size {

@@ -6,9 +6,9 @@ test "a layout's lines may come in any order" {
   layout = layout_of("vent out 2 1;row 4 5 0;gel 600;;row 6 7 8;inlet in 0 0;sensor mid 1 1")
   expect (layout.grid.width, layout.grid.height()) == (3, 2)
   expect layout.grid.thickness == [4, 5, 0, 6, 7, 8]
-  expect layout.inlets == [Fitting { name: "in", cells: [0] }]
-  expect layout.vents == [Fitting { name: "out", cells: [5] }]
-  expect layout.sensors == [Fitting { name: "mid", cells: [4] }]
+  expect layout.inlets == [Inlet { name: "in", cells: [0] }]
+  expect layout.vents == [Vent { name: "out", cells: [5] }]
+  expect layout.sensors == [Sensor { name: "mid", cell: 4 }]
   expect layout.gel_time == 600
 }
 
@@ -166,14 +166,19 @@ const uncued: List<Text> = [
   "sensor t 2 0",
 ]
 
+fn cued_sensors(lines: [Text]) -> List<Sensor?> {
+  layout = layout_of(lines.join(";"))
+  layout.inlets.map(inlet => inlet.cue.map(sensor => layout.sensors[sensor]))
+}
+
 test "a cue may come anywhere in a layout, and inlets may share a sensor" {
   var lines = copy uncued
   lines.insert(each(0..=uncued.size), "cue d t;cue c s;cue b t")
-  (s, t) = (Fitting { name: "s", cells: [1] }, Fitting { name: "t", cells: [2] })
-  expect layout_of(lines.join(";")).cues == [none, t, s, t]
+  (s, t) = (Sensor { name: "s", cell: 1 }, Sensor { name: "t", cell: 2 })
+  expect cued_sensors(lines) == [none, t, s, t]
 }
 
-expect layout_of(uncued.join(";")).cues == [none, none, none, none]
+expect cued_sensors(uncued) == [none, none, none, none]
 
 test "a cue has to name a later inlet that has no other, and a sensor" {
   for (cues, reason) in [

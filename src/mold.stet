@@ -3,7 +3,7 @@ import ./air { Air, LeakRate, Pocket }
 import ./control
 import ./flow { Fluidity }
 import ./grid { is_cloth, touches }
-import ./layout { Fitting, Layout }
+import ./layout { Layout, Vent }
 import ./leak_test { LeakTest }
 import ./refusal { Refusal }
 import ./regions { are_dry_regions }
@@ -97,7 +97,7 @@ pub type Mold {
     @inlet_is_open == old @inlet_is_open and @vent_is_open == old @vent_is_open
   }
 
-spec fn membranes_hold(vents: [Fitting], resin: Resin) -> Bool {
+spec fn membranes_hold(vents: [Vent], resin: Resin) -> Bool {
   every index, vent in vents {
     (resin.vent_hoses.get(index) == 0 and resin.traps.get(index) == 0)
       or every cell in vent.cells { wet_at(resin, cell) }
@@ -274,10 +274,14 @@ pub fn Mold.set_valve(edit self, name: Str, is_open: Bool) {
 
   // It works the valve of that name and no other.
   claim if succeeds {
-    is_worked(@layout.inlets, old @inlet_is_open, @inlet_is_open, name, is_open)
+    if @layout.inlets.find_where(inlet => inlet.name == name) is some(index) {
+      @inlet_is_open == (old @inlet_is_open).with_item_at(index, is_open)
         and identical(@vent_is_open, old @vent_is_open)
-      or is_worked(@layout.vents, old @vent_is_open, @vent_is_open, name, is_open)
+    } else {
+      @layout.vents.find_where(vent => vent.name == name) is some(index)
+        and @vent_is_open == (old @vent_is_open).with_item_at(index, is_open)
         and identical(@inlet_is_open, old @inlet_is_open)
+    }
   }
 
   // In manual mode, until the resin sets, all that's refused is opening an inlet without a pass.
@@ -292,19 +296,13 @@ pub fn Mold.set_valve(edit self, name: Str, is_open: Bool) {
 
   if @has_set() { fail Refusal.set }
   if @mode is :auto { fail Refusal.automatic }
-  if @layout.inlets.find_where(inlet => inlet.name == name) is some(inlet) {
-    if is_open and @leak_test is not :passed(_) { fail Refusal.untested }
-    @set_inlet(inlet, is_open)
-  } else {
-    vent = @layout.vents.find_where(each => each.name == name) else fail Refusal.no_valve
-    @vent_is_open[vent] = is_open
+  match @layout.valve(name) {
+    :inlet(inlet) => {
+      if is_open and @leak_test is not :passed(_) { fail Refusal.untested }
+      @set_inlet(inlet, is_open)
+    }
+    :vent(vent) => @vent_is_open[vent] = is_open
   }
-}
-
-spec fn is_worked(valves: [Fitting], was: [Bool], now: [Bool], name: Str, is_open: Bool) -> Bool {
-  valves.find_where(valve => valve.name == name) is some(index)
-    and index < was.size
-    and now == was.with_item_at(index, is_open)
 }
 
 fn Mold.set_inlet(edit self, inlet: Int, is_open: Bool) {
@@ -458,9 +456,9 @@ spec fn was_reached(mold: Mold, inlet: Int) -> Bool {
 
 // Whether an inlet is tied to a sensor that resin hasn't reached.
 spec fn awaits_cue(mold: Mold, inlet: Int) -> Bool {
-  0 <= inlet < mold.layout.cues.size
-    and mold.layout.cues[inlet] is some(sensor)
-    and not wet_at(mold.resin, sensor.cells[0])
+  0 <= inlet < mold.layout.inlets.size
+    and mold.layout.inlets[inlet].cue is some(sensor)
+    and not wet_at(mold.resin, mold.layout.sensors[sensor].cell)
 }
 
 // Whether an infusion is partway through, with no inlet that automatic control may hold open.
@@ -528,11 +526,13 @@ fn Mold.move_resin(edit self) {
   // A full hose doesn't show what goes through it, so these are about each call. Resin enters only
   // at an open inlet's own cells, and leaves only at an open vent's.
   claim before Resin.draw(_, inlet, cell, _) {
-    (old @inlet_is_open).get(inlet) == true and is_under((old @layout).inlets, inlet, cell)
+    (old @inlet_is_open).get(inlet) == true
+      and (old @layout).inlets[inlet].cells.any(each => each == cell)
   }
 
   claim before Resin.bleed(_, cell, vent, _) {
-    (old @vent_is_open).get(vent) == true and is_under((old @layout).vents, vent, cell)
+    (old @vent_is_open).get(vent) == true
+      and (old @layout).vents[vent].cells.any(each => each == cell)
   }
 
   age = @resin_age else return
@@ -578,12 +578,8 @@ fn Mold.move_resin(edit self) {
   prove if has_wet(old @resin) and stalls(self) { stalls(old self) }
 }
 
-spec fn is_under(valves: [Fitting], index: Int, cell: Int) -> Bool {
-  valves.get(index) is some(valve) and valve.cells.any(each => each == cell)
-}
-
 fn Mold.record_arrivals(edit self) {
   for index, sensor in @layout.sensors {
-    if @arrivals[index] is none and @resin.is_wet(sensor.cells[0]) { @arrivals[index] = @time }
+    if @arrivals[index] is none and @resin.is_wet(sensor.cell) { @arrivals[index] = @time }
   }
 }

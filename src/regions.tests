@@ -1,10 +1,10 @@
 import ./layout { Layout }
-import ./resin { hose_capacity }
+import ./resin { hose_capacity_per_cell }
 import ./samples { layout_of, sheet }
 
 fn wetted(layout: Layout, cells: [Int]) -> Resin {
   var resin = Resin(layout)
-  resin.draw(0, 0, hose_capacity)
+  resin.draw(0, 0, hose_capacity_per_cell)
   for cell in cells { resin.draw(0, cell, resin.pores[cell]) }
   resin
 }

@@ -1,6 +1,5 @@
 // The replies to what callers poll. README.md describes each one.
 import ./flow
-import ./layout { Fitting }
 import ./leak_test { LeakTest }
 import ./mold { Mold }
 
@@ -20,8 +19,8 @@ pub fn write(mold: Mold, report: Report, pace: Int = 0) -> Text {
 }
 
 pub fn route(mold: Mold, name: Str) -> Text {
-  valve = mold.layout.valve(name)
-  listing(valve.cells.map(cell => "{position(mold, cell)} {cloth_field(mold.resin.is_wet(cell))}"))
+  cells = mold.layout.cells_under(mold.layout.valve(name))
+  listing(cells.map(cell => "{position(mold, cell)} {cloth_field(mold.resin.is_wet(cell))}"))
 }
 
 pub fn listing(lines: [Text]) -> Text {
@@ -105,16 +104,16 @@ fn resin_used(mold: Mold) -> Text {
 fn valves(mold: Mold) -> List<Text> {
   var lines = List<Text>()
   for index, inlet in mold.layout.inlets {
-    cue = if mold.layout.cues[index] is some(sensor) { " cue={sensor.name}" } else { "" }
+    cue = if inlet.cue is some(sensor) { " cue={mold.layout.sensors[sensor].name}" } else { "" }
     lines.push(
-      "{fitting_fields(mold, inlet)} kind=inlet {valve_field(mold.inlet_is_open[index])}"
+      "{fitting_fields(mold, inlet.name, inlet.cells)} kind=inlet {valve_field(mold.inlet_is_open[index])}"
         + " hose={mold.resin.inlet_hoses[index]}{cue}"
     )
   }
 
   for index, vent in mold.layout.vents {
     lines.push(
-      "{fitting_fields(mold, vent)} kind=vent {valve_field(mold.vent_is_open[index])}"
+      "{fitting_fields(mold, vent.name, vent.cells)} kind=vent {valve_field(mold.vent_is_open[index])}"
         + " hose={mold.resin.vent_hoses[index]} trap={mold.resin.traps[index]}"
     )
   }
@@ -129,17 +128,18 @@ fn valve_field(is_open: Bool) -> Str {
 fn sensors(mold: Mold) -> List<Text> {
   var lines = List<Text>()
   for index, sensor in mold.layout.sensors {
-    pressure = mold.sensor_pressure(sensor.cells[0])
+    pressure = mold.sensor_pressure(sensor.cell)
     arrived = or_dash(mold.arrivals[index])
-    lines.push("{fitting_fields(mold, sensor)} pressure={pressure} arrived={arrived}")
+    lines.push(
+      "{fitting_fields(mold, sensor.name, [sensor.cell])} pressure={pressure} arrived={arrived}"
+    )
   }
 
   lines
 }
 
-fn fitting_fields(mold: Mold, fitting: Fitting) -> Text {
-  cloth = cloth_field(mold.resin.are_all_wet(fitting.cells))
-  "name={fitting.name} {position(mold, fitting.cells[0])} {cloth}"
+fn fitting_fields(mold: Mold, name: Str, cells: [Size]) -> Text {
+  "name={name} {position(mold, cells[0])} {cloth_field(mold.resin.are_all_wet(cells))}"
 }
 
 fn cloth_field(is_wet: Bool) -> Str {

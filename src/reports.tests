@@ -184,16 +184,18 @@ fn expect_plain_cloth(mold: Mold) {
 
 fn expect_plain_fittings(mold: Mold, arrivals: Map<Int, Int>) {
   resin = mold.resin
-  fittings = mold.layout.inlets + mold.layout.vents + mold.layout.sensors
+  fittings: List<(Text, List<Size>)> = mold.layout.inlets.map(inlet => (inlet.name, inlet.cells))
+    + mold.layout.vents.map(vent => (vent.name, vent.cells))
+    + mold.layout.sensors.map(sensor => (sensor.name, [sensor.cell]))
   lines = items(mold, :valves) + items(mold, :sensors)
   expect lines.size == fittings.size
-  for i, fitting in fittings {
-    cloth = if fitting.cells.all(cell => is_wet_cell(mold, cell)) { "wet" } else { "dry" }
-    expect lines[i].starts_with("name={fitting.name} {at(fitting.cells[0])} cloth={cloth} ")
+  for i, (name, cells) in fittings {
+    cloth = if cells.all(cell => is_wet_cell(mold, cell)) { "wet" } else { "dry" }
+    expect lines[i].starts_with("name={name} {at(cells[0])} cloth={cloth} ")
   }
 
-  for i, valve in fittings[..5] {
-    expect route_of(mold, lines[i]) == valve.cells.map(cell => {
+  for i, (_, cells) in fittings[..5] {
+    expect route_of(mold, lines[i]) == cells.map(cell => {
       "{at(cell)} cloth={if is_wet_cell(mold, cell) { "wet" } else { "dry" }}"
     })
   }
@@ -203,7 +205,7 @@ fn expect_plain_fittings(mold: Mold, arrivals: Map<Int, Int>) {
   expect lines[..5].map(line => number(line, "hose")) == resin.inlet_hoses + resin.vent_hoses
   expect lines[3..5].map(line => number(line, "trap")) == resin.traps
   expect lines[5..].map(line => field(line, "arrived").to_int())
-    == mold.layout.sensors.map(sensor => arrivals.get(sensor.cells[0]))
+    == mold.layout.sensors.map(sensor => arrivals.get(sensor.cell))
   expect items(mold, :leaks) == mold.air.leaks.map(
     (
       cell,
@@ -225,7 +227,7 @@ test "every listing agrees with the plain model, as resin spreads through whatev
       for _ in 0..rng.below(60) {
         mold.tick()
         for sensor in mold.layout.sensors {
-          cell = sensor.cells[0]
+          cell = sensor.cell
           if is_wet_cell(mold, cell) { _ = arrivals.get_or_insert(cell, mold.time) }
         }
       }

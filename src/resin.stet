@@ -3,7 +3,7 @@
 import ./layout { Layout }
 
 const pores_per_millimeter = 100_000  // A cell is half a meter square, and cloth is 40% air.
-pub const hose_capacity = 500_000     // for each cell under the hose
+pub const hose_capacity_per_cell = 500_000
 
 pub type Resin {
   pub readonly pores: List<Size>,             // How much it takes to wet each cell.
@@ -53,8 +53,8 @@ pub fn Resin.new(layout: Layout) -> Resin {
 
   Resin {
     pores: layout.grid.thickness.map(thickness => thickness * pores_per_millimeter),
-    inlet_capacities: layout.inlets.map(inlet => inlet.cells.size * hose_capacity),
-    vent_capacities: layout.vents.map(vent => vent.cells.size * hose_capacity),
+    inlet_capacities: layout.inlets.map(inlet => inlet.cells.size * hose_capacity_per_cell),
+    vent_capacities: layout.vents.map(vent => vent.cells.size * hose_capacity_per_cell),
     cloth: List.filled(layout.grid.size(), 0),
     inlet_hoses: List.filled(layout.inlets.size, 0),
     vent_hoses: List.filled(layout.vents.size, 0),

@@ -75,10 +75,10 @@ test "in whatever mold, a wet sensor reads its resin, the air beside it or the a
         operate_at_random(edit mold, edit rng) catch _ {}
       }
 
-      air_before = mold.layout.sensors.map(sensor => mold.air.pressure_at(sensor.cells[0]))
+      air_before = mold.layout.sensors.map(sensor => mold.air.pressure_at(sensor.cell))
       mold.tick()
       for index, line in items(mold, :sensors) {
-        cell = mold.layout.sensors[index].cells[0]
+        cell = mold.layout.sensors[index].cell
         if is_dry_cell(mold, cell) { continue }
 
         own = plain_resin_pressure(mold, cell)
