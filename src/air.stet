@@ -178,6 +178,11 @@ pub spec fn Air.holds(self, air: Int, cells: [Size], resin: Resin) -> Bool {
   }
 }
 
+// Whether each pocket of `was` still has all of its air, in whatever pockets it has become.
+pub spec fn Air.keeps_air_of(self, was: Air, resin: Resin) -> Bool {
+  every pocket in was.pockets { @holds(pocket.air, pocket.cells, resin) }
+}
+
 // A bag that loses little in seven minutes has only small leaks.
 pub proof fn leaks_are_small(air: Air, loss: Int) {
   require air.shows_leaks(420), loss <= 1_000
@@ -334,7 +339,7 @@ pub fn Air.make_way(edit self, grid: Grid, resin: Resin) {
 
   // No air goes missing, or passes from one pocket to another.
   claim @fills_room(resin)
-  claim every was in old @pockets { @holds(was.air, was.cells, resin) }
+  claim @keeps_air_of(old self, resin)
 
   // If the pockets were the dry regions before the resin moved, they are again now.
   claim every was: Resin {

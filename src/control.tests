@@ -1,6 +1,5 @@
 import server/scenarios
 import ./client { create_request, item, send, send_all, status_field, step_to, with_server }
-import ./mold { Mold }
 import ./samples {
   cued_panel, cued_strip, infusing, long_plank, mold_of, panel, run, run_leak_test, sheet,
   short_strip, two_lines,

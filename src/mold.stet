@@ -1,15 +1,14 @@
 // One mold, and the rules for operating it. Nothing here waits or reads a clock.
+part control
+
 import ./air { Air, LeakRate, Pocket }
-import ./control
 import ./flow { Fluidity }
 import ./grid { is_cloth, touches }
-import ./layout { Layout, Vent }
+import ./layout { Inlet, Layout, Vent }
 import ./leak_test { LeakTest }
 import ./refusal { Refusal }
 import ./regions { are_dry_regions }
-import ./resin { Resin, dry_at, has_wet, only_soaks, wet_at }
-
-pub type Mode = manual | auto
+import ./resin { Resin, all_wet, any_wet, dry_at, has_dry, has_wet, only_soaks, wet_at }
 
 pub type Mold {
   pub readonly layout: Frozen<Layout>,
@@ -99,8 +98,7 @@ pub type Mold {
 
 spec fn membranes_hold(vents: [Vent], resin: Resin) -> Bool {
   every index, vent in vents {
-    (resin.vent_hoses.get(index) == 0 and resin.traps.get(index) == 0)
-      or every cell in vent.cells { wet_at(resin, cell) }
+    (resin.vent_hoses.get(index) == 0 and resin.traps.get(index) == 0) or all_wet(resin, vent.cells)
   }
 }
 
@@ -212,25 +210,6 @@ pub fn Mold.sensor_pressure(self, cell: Size) -> Int {
 }
 
 // ## What an operator does
-
-pub fn Mold.set_mode(edit self, mode: Mode) {
-  claim fails == (mode is :auto and stalls(old self))
-  claim if succeeds {
-    identical(self, Mold { ..old self, mode })
-  } else {
-    identical(self, old self)
-  }
-
-  if mode is :auto and @would_stall() { fail Refusal.would_stall }
-  @mode = mode
-}
-
-// Automatic control always wants the first inlet open while no cloth is wet.
-fn Mold.would_stall(self) -> Bool {
-  claim result == stalls(self)
-
-  not @has_set() and not @is_all_wet() and not control.wants_any_inlet_open(@layout, @resin)
-}
 
 pub fn Mold.start_leak_test(edit self) {
   // A test that's accepted starts from the beginning, whatever an earlier one found.
@@ -348,77 +327,26 @@ pub fn Mold.tick(edit self) {
     }
   }
 
-  // Only automatic control opens an inlet, and a later one only if all of its cloth was already
-  // full.
-  claim @inlet_is_open.size == old @inlet_is_open.size
-  claim every inlet in 0..@inlet_is_open.size {
-    if @inlet_is_open[inlet] and not (old @inlet_is_open)[inlet] {
-      @mode is :auto and (inlet == 0 or was_reached(old self, inlet))
-    }
-  }
-
-  // Once any cloth is wet, the first inlet has to wait too, for one of its cells.
-  claim if @inlet_is_open.first() == true and (old @inlet_is_open).first() == false {
-    was_reached(old self, 0) or every cell in 0..@resin.pores.size { not wet_at(old @resin, cell) }
-  }
-
-  // Nor does it leave a later inlet open over dry cloth, even one that an operator opened.
+  // Only automatic control moves a valve, and it keeps its rules, which are in control.stet.
   claim if old (@mode is :auto and not @has_set()) {
-    every inlet in 1..@inlet_is_open.size {
-      if @inlet_is_open[inlet] { was_reached(old self, inlet) }
-    }
-  }
-
-  // It never opens a cued inlet, or leaves one open, while its sensor is dry.
-  claim if old (@mode is :auto and not @has_set()) {
-    every inlet, is_open in @inlet_is_open { not (is_open and awaits_cue(old self, inlet)) }
-  }
-
-  // Only a cue keeps an inlet closed that resin has reached, while there's still cloth to wet.
-  claim if old (@mode is :auto
-      and @leak_test is :passed(_)
-      and not @has_set()
-      and not @is_all_wet()) {
-    every inlet in 0..@inlet_is_open.size {
-      if was_reached(old self, inlet) and not awaits_cue(old self, inlet) { @inlet_is_open[inlet] }
-    }
-  }
-
-  // Once an infusion has begun, it leaves an inlet open for as long as there's cloth to wet.
-  claim if old (@mode is :auto
-      and @resin_age is not none
-      and not @has_set()
-      and not @is_all_wet()) {
-    @inlet_is_open.has(true)
-  }
-
-  // It starts the infusion on cloth that's all dry, and closes every valve once it's all wet.
-  claim if old (@mode is :auto
-      and @leak_test is :passed(_)
-      and @resin_age is none
-      and not @is_all_wet()) {
-    @inlet_is_open.first() != false
-  }
-
-  claim if old (@mode is :auto and not @has_set() and @is_all_wet()) {
-    not @inlet_is_open.has(true) and not @vent_is_open.has(true)
-  }
-
-  // Until then, it keeps open just the vents whose traps are empty. In manual mode no valve moves.
-  claim if old (@mode is :auto and not @has_set() and not @is_all_wet()) {
-    every vent, is_open in @vent_is_open { is_open == ((old @resin).traps.get(vent) == 0) }
-  }
-
-  claim if old (@mode is :manual or @has_set()) {
+    keeps_control_rules(old self, @inlet_is_open, @vent_is_open)
+  } else {
     @inlet_is_open == old @inlet_is_open and @vent_is_open == old @vent_is_open
   }
 
+  if @mode is :auto and not @has_set() { @run_control() }
   @time += 1
   if @has_set() { return }
-  if @mode is :auto { @run_control() }
 
   pumped_cells = if @leak_test.is_holding() { [] } else { @open_vent_cells() }
   @air.exchange(pumped_cells)
+  prove every index, was in old @air.pockets {
+    if not was.cells.any(cell => has_open_vent(self, cell)) {
+      @air.pockets[index].cells == was.cells
+        and @air.holds(was.air_after_leak(air.total_leak(@air.leaks, was.cells)), was.cells, @resin)
+    }
+  }
+
   @advance_leak_test()
   @move_resin()
   @record_arrivals()
@@ -442,51 +370,6 @@ spec fn is_under_vacuum(air: Air) -> Bool {
 
 spec fn is_tight(bag: Air) -> Bool {
   every cells in bag.regions() { air.total_leak(bag.leaks, cells) <= 100 }
-}
-
-// Whether resin has filled any cell under the first inlet, or every cell under a later one.
-spec fn was_reached(mold: Mold, inlet: Int) -> Bool {
-  line = mold.layout.inlets.get(inlet) else return false
-  if inlet == 0 {
-    any cell in line.cells { wet_at(mold.resin, cell) }
-  } else {
-    every cell in line.cells { wet_at(mold.resin, cell) }
-  }
-}
-
-// Whether an inlet is tied to a sensor that resin hasn't reached.
-spec fn awaits_cue(mold: Mold, inlet: Int) -> Bool {
-  0 <= inlet < mold.layout.inlets.size
-    and mold.layout.inlets[inlet].cue is some(sensor)
-    and not wet_at(mold.resin, mold.layout.sensors[sensor].cell)
-}
-
-// Whether an infusion is partway through, with no inlet that automatic control may hold open.
-spec fn stalls(mold: Mold) -> Bool {
-  (mold.resin_age else 0) < mold.layout.gel_time
-    and has_wet(mold.resin)
-    and (any cell in 0..mold.resin.pores.size { dry_at(mold.resin, cell) })
-    and every inlet in 0..mold.layout.inlets.size {
-      not was_reached(mold, inlet) or awaits_cue(mold, inlet)
-    }
-}
-
-// A failed test is left for an operator, since another would fail too until the bag is patched.
-fn Mold.run_control(edit self) {
-  // These keep the proofs of `tick` short.
-  claim if @resin_age != old @resin_age { @resin_age == 0 and @inlet_is_open.has(true) }
-  claim has_wet(@resin) or every inlet in 1..@inlet_is_open.size { not @inlet_is_open[inlet] }
-
-  if @leak_test is :untested { @leak_test = :running(0) }
-
-  for vent in 0..@vent_is_open.size {
-    @vent_is_open[vent] = not @is_all_wet() and control.wants_vent_open(@resin, vent)
-  }
-
-  may_feed = @leak_test is :passed(_) and not @is_all_wet()
-  for inlet in 0..@inlet_is_open.size {
-    @set_inlet(inlet, may_feed and control.wants_inlet_open(@layout, @resin, inlet))
-  }
 }
 
 fn Mold.advance_leak_test(edit self) {
@@ -522,6 +405,7 @@ fn Mold.move_resin(edit self) {
   claim identical(@air.leaks, old @air.leaks) and only_soaks(old @resin, @resin)
   claim if not @inlet_is_open.has(true) { @resin.drawn == old @resin.drawn }
   claim closed_valves_passed_nothing(old @resin, self)
+  claim if old @resin_age is not none { @air.keeps_air_of(old @air, @resin) }
 
   // A full hose doesn't show what goes through it, so these are about each call. Resin enters only
   // at an open inlet's own cells, and leaves only at an open vent's.
@@ -560,25 +444,15 @@ fn Mold.move_resin(edit self) {
   @air.make_way(@layout.grid, @resin)
   @resin_age = age + 1
 
-  // No stall begins here: resin starts under the first inlet, and an inlet that it has reached
-  // stays reached.
-  prove if is_starting and has_wet(fed) {
-    any cell in @layout.inlets[0].cells { wet_at(fed, cell) }
-  }
-
-  prove if is_starting and has_wet(@resin) { was_reached(self, 0) and not awaits_cue(self, 0) }
-  prove every inlet in 0..@layout.inlets.size {
-    if was_reached(old self, inlet) { was_reached(self, inlet) }
-  }
-
-  prove every inlet in 0..@layout.inlets.size {
-    if awaits_cue(self, inlet) { awaits_cue(old self, inlet) }
-  }
-
-  prove if has_wet(old @resin) and stalls(self) { stalls(old self) }
+  // No stall begins here: resin starts under the first inlet, and an inlet that's due stays due.
+  prove if is_starting and has_wet(fed) { any_wet(fed, @layout.inlets[0].cells) }
+  prove if is_starting and has_wet(@resin) { is_due(@layout, @resin, 0) }
+  proof stays_due(@layout, old @resin, @resin)
 }
 
 fn Mold.record_arrivals(edit self) {
+  claim identical(self, Mold { ..old self, arrivals: @arrivals })
+
   for index, sensor in @layout.sensors {
     if @arrivals[index] is none and @resin.is_wet(sensor.cell) { @arrivals[index] = @time }
   }

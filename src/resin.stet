@@ -42,6 +42,18 @@ pub spec fn has_wet(resin: Resin) -> Bool {
   any cell in 0..resin.pores.size { wet_at(resin, cell) }
 }
 
+pub spec fn has_dry(resin: Resin) -> Bool {
+  any cell in 0..resin.pores.size { dry_at(resin, cell) }
+}
+
+pub spec fn any_wet(resin: Resin, cells: [Size]) -> Bool {
+  any cell in cells { wet_at(resin, cell) }
+}
+
+pub spec fn all_wet(resin: Resin, cells: [Size]) -> Bool {
+  every cell in cells { wet_at(resin, cell) }
+}
+
 // No resin has left the pores of any cell.
 pub spec fn only_soaks(was: Resin, now: Resin) -> Bool {
   now.pores == was.pores
