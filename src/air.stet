@@ -1,5 +1,7 @@
 // The air that's left in the dry cloth. Each dry region holds one pocket of it. A pocket with an
 // open vent is pumped down, and any other is squeezed by the resin until it pushes back as hard.
+part air_leak_proof
+
 import ./grid { Grid }
 import ./regions { are_dry_regions }
 import ./resin { Resin, only_soaks, wet_at }
@@ -56,17 +58,11 @@ spec fn room_in(cells: [Size], resin: Resin) -> Int {
 pub fn Pocket.pressure(self) -> Int { @air / @volume }
 
 // The pressure, which for claims is defined even if the pocket has no room.
-pub spec fn Pocket.reading(self) -> Int {
+pub spec fn Pocket.pressure_or_zero(self) -> Int {
   if @volume == 0 { 0 } else { @air / @volume }
 }
 
 pub spec fn Pocket.has_room(self) -> Bool { @volume > 0 }
-
-// Whether the pocket is short of a full vacuum by all that leaks of this rate let in during these
-// seconds. A rate is counted only up to 10,000, so that in a test's time it can't fill the pocket.
-spec fn Pocket.shows_leak(self, rate: Int, seconds: Int) -> Bool {
-  60 * @air >= (60 * full_vacuum + min(rate, 10_000) * seconds) * @volume
-}
 
 // Whether the pocket has gained no more air than a second of this leak, rounded up.
 spec fn Pocket.gained_at_most(self, was: Pocket, rate: Int) -> Bool {
@@ -89,35 +85,21 @@ fn Pocket.set_air(edit self, air: Int) {
 // pocket that's below that vacuum rises to it only as fast as its leaks let air in.
 fn Pocket.pump(edit self, leak_rate: Int) {
   proved require leak_rate >= 0
-
-  claim @gained_at_most(old self, leak_rate)
-
-  // Pumping never gets below a full vacuum, and in two minutes it can't hide a leak.
   claim @cells == old @cells
-  claim every seconds in 0..120 {
-    if (old self).shows_leak(leak_rate, seconds) { @shows_leak(leak_rate, seconds + 1) }
-  }
+  claim @gained_at_most(old self, leak_rate)
+  claim @shows_leak_longer(old self, leak_rate, until: pumped_seconds)
 
   best = min(full_vacuum + pump_lag_minutes * leak_rate, atmosphere)
   pumped = best + (@pressure() - best) * 7 / 8
   spec before = self
   @leak(leak_rate)
   @air = min(@air, pumped * @volume)
-  prove every seconds in 0..120 {
+  prove every seconds in 0..pumped_seconds {
     if before.shows_leak(leak_rate, seconds) { @shows_leak(leak_rate, seconds + 1) }
   } by {
-    reading_shows_leak(before, leak_rate, seconds)
-    reading_shows_leak(self, leak_rate, seconds + 1)
+    pressure_shows_leak(before, leak_rate, seconds)
+    pressure_shows_leak(self, leak_rate, seconds + 1)
   }
-}
-
-// A reading is rounded down, by less than a pascal.
-proof fn reading_shows_leak(pocket: Pocket, rate: Int, seconds: Int) {
-  require pocket.volume > 0, rate >= 0, seconds >= 0
-
-  spec least = 60 * full_vacuum + min(rate, 10_000) * seconds
-  claim if pocket.shows_leak(rate, seconds) { 60 * (pocket.reading() + 1) > least }
-  claim if 60 * pocket.reading() >= least { pocket.shows_leak(rate, seconds) }
 }
 
 fn Pocket.leak(edit self, leak_rate: Int) {
@@ -125,9 +107,7 @@ fn Pocket.leak(edit self, leak_rate: Int) {
   claim @cells == old @cells
   claim @gained_at_most(old self, leak_rate)
   claim @air == (old self).air_after_leak(leak_rate)
-  claim every seconds in 0..420 {
-    if (old self).shows_leak(leak_rate, seconds) { @shows_leak(leak_rate, seconds + 1) }
-  }
+  claim @shows_leak_longer(old self, leak_rate, until: test_seconds)
 
   // No leak can let in more than a whole atmosphere in a second.
   @set_air(@air + (min(leak_rate, 60 * atmosphere) * @volume).ceil_div(60))
@@ -155,11 +135,6 @@ pub spec fn total_leak(leaks: Map<Int, LeakRate>, cells: [Size]) -> Int {
     .sum(leak => if cells.any(cell => cell == leak.key) { Int(leak.value) } else { 0 })
 }
 
-// Whether every pocket is short of a full vacuum by all that its leaks let in during these seconds.
-pub spec fn Air.shows_leaks(self, seconds: Int) -> Bool {
-  every pocket in @pockets { pocket.shows_leak(total_leak(@leaks, pocket.cells), seconds) }
-}
-
 // Whether each pocket fills just the room that the resin leaves it.
 pub spec fn Air.fills_room(self, resin: Resin) -> Bool {
   every pocket in @pockets { pocket.volume == room_in(pocket.cells, resin) }
@@ -181,16 +156,6 @@ pub spec fn Air.holds(self, air: Int, cells: [Size], resin: Resin) -> Bool {
 // Whether each pocket of `was` still has all of its air, in whatever pockets it has become.
 pub spec fn Air.keeps_air_of(self, was: Air, resin: Resin) -> Bool {
   every pocket in was.pockets { @holds(pocket.air, pocket.cells, resin) }
-}
-
-// A bag that loses little in seven minutes has only small leaks.
-pub proof fn leaks_are_small(air: Air, loss: Int) {
-  require air.shows_leaks(420), loss <= 1_000
-  require every pocket in air.pockets {
-    pocket.has_room() and pocket.reading() <= full_vacuum + loss
-  }
-
-  claim every cells in air.regions() { 7 * total_leak(air.leaks, cells) <= loss }
 }
 
 spec fn is_index(pocket_of: [Int?], regions: [List<Size>]) -> Bool {
@@ -235,8 +200,8 @@ pub fn Air.pressure_at(self, cell: Int) -> Int? { @pockets[try @pocket_of[cell]]
 pub fn Air.highest_pressure(self) -> Int? {
   claim (result is none) == @pockets.is_empty()
   claim if result is some(highest) {
-    (every pocket in @pockets { pocket.has_room() and pocket.reading() <= highest })
-      and any pocket in @pockets { pocket.reading() == highest }
+    (every pocket in @pockets { pocket.has_room() and pocket.pressure_or_zero() <= highest })
+      and any pocket in @pockets { pocket.pressure_or_zero() == highest }
   }
 
   @pockets.map(pocket => pocket.pressure()).max()
@@ -308,24 +273,19 @@ pub fn Air.exchange(edit self, pumped_cells: [Size]) {
     }
   }
 
-  // A leak keeps showing through a test's seven minutes, if the pump is off after the first two.
-  claim every seconds in 0..420 {
-    if (old self).shows_leaks(seconds) and (seconds < 120 or pumped_cells.is_empty()) {
-      @shows_leaks(seconds + 1)
-    }
-  }
+  // A leak test can't hide a leak, as air_leak_proof.stet explains.
+  claim @shows_leaks_longer(old self, is_pumping: not pumped_cells.is_empty())
 
   leak_rates = @leak_rates()
   pumped = @pockets_at(pumped_cells)
   for index, edit pocket in @pockets {
     invariant every i in index..@pockets.size { @pockets[i] == (old @pockets)[i] }
     invariant every i in 0..index {
-      every seconds in 0..420 {
-        if (old @pockets)[i].shows_leak(leak_rates[i], seconds)
-            and (seconds < 120 or pumped_cells.is_empty()) {
-          @pockets[i].shows_leak(leak_rates[i], seconds + 1)
-        }
-      }
+      @pockets[i].shows_leak_longer(
+        (old @pockets)[i],
+        leak_rates[i],
+        showing_limit(not pumped_cells.is_empty()),
+      )
     }
 
     if pumped.has(index) { pocket.pump(leak_rates[index]) } else { pocket.leak(leak_rates[index]) }

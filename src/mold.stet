@@ -49,6 +49,7 @@ pub type Mold {
   }
 
   // That follows from these: no pocket is below a full vacuum, and a test's leaks build up in it.
+  // The whole argument is in air_leak_proof.stet.
   claim if @resin_age is none { @air.shows_leaks(0) }
   claim if @leak_test is :running(seconds) { 0 <= seconds < 420 and @air.shows_leaks(seconds) }
 
@@ -197,7 +198,9 @@ spec fn is_on_front(mold: Mold, cell: Int) -> Bool {
 pub fn Mold.sensor_pressure(self, cell: Size) -> Int {
   // It's never lower than the air in a dry cell beside it.
   claim every pocket in @air.pockets {
-    if pocket.cells.any(near => touches(@layout.grid, cell, near)) { result >= pocket.reading() }
+    if pocket.cells.any(near => touches(@layout.grid, cell, near)) {
+      result >= pocket.pressure_or_zero()
+    }
   }
 
   var highest = flow.pressure(@resin, @air, cell)
@@ -365,7 +368,7 @@ spec fn closed_valves_passed_nothing(was: Resin, mold: Mold) -> Bool {
 }
 
 spec fn is_under_vacuum(air: Air) -> Bool {
-  every pocket in air.pockets { pocket.reading() <= 11_000 }
+  every pocket in air.pockets { pocket.pressure_or_zero() <= 11_000 }
 }
 
 spec fn is_tight(bag: Air) -> Bool {
