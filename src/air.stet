@@ -32,7 +32,8 @@ fn Pocket.new(take cells: List<Size>, resin: Resin) -> Pocket {
   Pocket { cells, volume, air: atmosphere * volume }
 }
 
-// Some of this pocket's cells, with their share of its air. All of them keep all of it.
+// Returns a pocket of some of this one's cells, whose share of the air goes by volume. A part that
+// has every cell keeps all of the air, with nothing lost to rounding.
 fn Pocket.part(self, take cells: List<Size>, resin: Resin) -> Pocket {
   volume = room_for_air(cells, resin)
   air = @air.mul_div(volume, @volume, :floor) else panic("a pocket has room for each of its parts")
@@ -79,6 +80,12 @@ fn Pocket.set_air(edit self, air: Int) {
   proved require air >= 0
 
   @air = min(air, atmosphere * @volume)
+}
+
+// Fits the pocket's air into the room that the resin now leaves it.
+fn Pocket.squeeze(edit self, resin: Resin) {
+  @volume = room_for_air(@cells, resin)
+  @set_air(@air)
 }
 
 // A second's pumping closes an eighth of the gap to the best vacuum that the leaks allow. A
@@ -292,7 +299,8 @@ pub fn Air.exchange(edit self, pumped_cells: [Size]) {
   }
 }
 
-// Call this after resin has moved. It squeezes the pockets, and divides any that the resin has cut.
+// Call this after resin has moved. It squeezes the pockets, notes the pressure in each cell that
+// was wetted for the sensors, and divides any pocket that the resin has cut.
 pub fn Air.make_way(edit self, grid: Grid, resin: Resin) {
   proved require resin.pores.size == grid.size()
   claim identical(@leaks, old @leaks)
@@ -308,13 +316,11 @@ pub fn Air.make_way(edit self, grid: Grid, resin: Resin) {
     }
   }
 
-  for edit pocket in @pockets {
-    pocket.volume = room_for_air(pocket.cells, resin)
-    pocket.set_air(pocket.air)
-  }
+  for edit pocket in @pockets { pocket.squeeze(resin) }
 
-  @displaced = wetted_cells(@pockets, resin)
-  if @displaced.is_empty() {
+  wetted = wetted_cells(@pockets, resin)
+  @displaced = @pressures_in(wetted)
+  if wetted.is_empty() {
     prove @regions() == old @regions()
     prove every was: Resin {
       if only_soaks(was, resin) and are_dry_regions(grid, was, @regions()) {
@@ -327,27 +333,37 @@ pub fn Air.make_way(edit self, grid: Grid, resin: Resin) {
     return
   }
 
-  pockets = regions.find_dry(grid, resin).map(cells => {
-    index = @pocket_of[cells[0]] else panic("wet cloth never dries out")
-    @pockets[index].part(cells, resin)
-  })
-
+  pockets = @divided_pockets(grid, resin)
   @pocket_of = index_by_cell(grid, pockets)
   @pockets = pockets
 }
 
-// Returns each wet cell of these pockets, with its pocket's pressure.
-fn wetted_cells(pockets: [Pocket], resin: Resin) -> Map<Int, Int> {
+// Returns the cells of these pockets that are no longer dry.
+fn wetted_cells(pockets: [Pocket], resin: Resin) -> List<Size> {
   claim every pocket in pockets {
     every cell in pocket.cells { result.has(cell) == wet_at(resin, cell) }
   }
 
-  var pressures = Map<Int, Int>()
+  var wetted = List<Size>()
   for pocket in pockets {
     for cell in pocket.cells {
-      if resin.is_wet(cell) { pressures[cell] = pocket.pressure() }
+      if resin.is_wet(cell) { wetted.push(cell) }
     }
   }
 
-  pressures
+  wetted
+}
+
+fn Air.pressures_in(self, cells: [Size]) -> Map<Int, Int> {
+  Map.of(cells, cell => (Int(cell), @pressure_at(cell) else panic("the cell is in a pocket")))
+}
+
+// Returns a pocket for each region that's dry now, with its share of the one that it was part of.
+fn Air.divided_pockets(self, grid: Grid, resin: Resin) -> List<Pocket> {
+  proved require resin.pores.size == grid.size()
+
+  regions.find_dry(grid, resin).map(cells => {
+    index = @pocket_of[cells[0]] else panic("wet cloth never dries out")
+    @pockets[index].part(cells, resin)
+  })
 }
