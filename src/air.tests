@@ -143,7 +143,7 @@ test "in whatever sealed mold, each region's pressure follows its leaks and Boyl
 
     for valve in 0..5 { mold.set_valve("v{valve}", valve <= seed % 3) }
     for rate in [1, 7, 50, 5_000][..rng.below(5)] {
-      mold.set_leak(rng.below(width), rng.below(height), rate) catch :no_cloth {}
+      mold.set_leak(rng.below(width), rng.below(height), rate) catch :no_cloth(_) {}
     }
 
     var regions = plain_islands(mold), pressures = List.filled(width * height, 10_000.0)

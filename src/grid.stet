@@ -37,9 +37,9 @@ pub fn Grid.cloth_at(self, x: Int, y: Int) -> Size {
   claim succeeds == is_cloth(self, x, y)
   claim if succeeds { result % @width == x and result / @width == y }
 
-  if not (0 <= x < @width and 0 <= y < @height()) { fail Refusal.no_cloth }
+  if not (0 <= x < @width and 0 <= y < @height()) { fail Refusal.no_cloth(none) }
   cell = y * @width + x
-  if not @has_cloth(cell) { fail Refusal.no_cloth }
+  if not @has_cloth(cell) { fail Refusal.no_cloth(none) }
   cell
 }
 

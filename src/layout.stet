@@ -1,7 +1,7 @@
 // What an engineer gives to make a mold: the cloth, what's fitted to it, and the resin's gel time.
 import ./grid { Grid, Thickness }
 import ./path { Point }
-import ./refusal { Refusal }
+import ./refusal { Place, Refusal }
 import ./words { Name, parse_name, parse_number }
 
 const max_fittings = 64  // of each kind
@@ -19,10 +19,6 @@ pub data Sensor { name: Name, cell: Size }
 
 // An inlet or a vent, by its place in the layout.
 pub type Valve = inlet(Size) | vent(Size)
-
-// A layout is refused with this, in place of a plain `no_cloth`, so that the client can be told
-// where.
-pub data OffCloth { name: Name, x: Int, y: Int }
 
 pub type Layout {
   pub readonly grid: Grid,
@@ -146,5 +142,7 @@ fn parse_valve(grid: Grid, name_word: Str, numbers: [Str]) -> (Name, List<Size>)
 }
 
 fn cell_under(grid: Grid, name: Name, point: Point) -> Size {
-  grid.cloth_at(point.x, point.y) catch :no_cloth { fail OffCloth { name, x: point.x, y: point.y } }
+  grid.cloth_at(point.x, point.y) catch :no_cloth(_) {
+    fail Refusal.no_cloth(Place { fitting: name, x: point.x, y: point.y })
+  }
 }

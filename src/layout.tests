@@ -26,17 +26,17 @@ test "a bad layout is refused with its reason" {
     ("vent a 1 0", :duplicate),
     ("inlet b 1 0", :duplicate),
     ("inlet a 1 0", :duplicate),
-    ("sensor s 2 0", :no_cloth),
-    ("sensor s 3 0", :no_cloth),
-    ("sensor s 0 1", :no_cloth),
-    ("sensor s 0 9223372036854775807", :no_cloth),
+    ("sensor s 2 0", :no_cloth(none)),
+    ("sensor s 3 0", :no_cloth(none)),
+    ("sensor s 0 1", :no_cloth(none)),
+    ("sensor s 0 9223372036854775807", :no_cloth(none)),
     ("sensor s! 0 0", :bad_name),
     ("sensor s 0", :bad_line),
     ("sensor s 0 0 0 0", :bad_line),
     ("inlet c", :bad_line),
     ("inlet c 0 0 2", :bad_line),
     ("vent c 0 0 2", :bad_line),
-    ("vent c 0 0 2 0", :no_cloth),
+    ("vent c 0 0 2 0", :no_cloth(none)),
     ("inlet c 9 0 1 x", :bad_number),
     ("pump p 0 0", :bad_line),
   ] {
@@ -46,34 +46,27 @@ test "a bad layout is refused with its reason" {
   expect refusal_of(each("", "row", "row 1;inlet a 0 0", "row 1;vent b 0 0")) == :incomplete
 }
 
+// Returns why a layout is refused, leaving out any place.
 fn refusal_of(text: Str) -> Refusal? {
   _ = layout_of(text) catch reason {
-    return match reason {
-      Refusal(refusal) => refusal
-      OffCloth(_) => :no_cloth
-    }
+    return if reason is :no_cloth(_) { :no_cloth(none) } else { reason }
   }
 
   none
 }
 
+fn refusal_place(text: Str) -> Place? {
+  _ = layout_of(text) catch :no_cloth(place) { return place }
+  none
+}
+
 test "the first fitting that's off the cloth is named, whatever its kind" {
-  expect layout_of("sensor s 1 0;vent v 2 0;inlet a 0 7;row 1 0") fails OffCloth {
-    name: "s",
-    x: 1,
-    y: 0,
-  }
-
-  expect layout_of("sensor s 0 0;vent v 2 0;inlet a 0 7;row 1 0") fails OffCloth {
-    name: "v",
-    x: 2,
-    y: 0,
-  }
-
-  expect layout_of("sensor s 0 0;vent v 0 0;inlet a 0 7;row 1 0") fails OffCloth {
-    name: "a",
-    x: 0,
-    y: 7,
+  for (fittings, place) in [
+    ("sensor s 1 0;vent v 2 0;inlet a 0 7", Place { fitting: "s", x: 1, y: 0 }),
+    ("sensor s 0 0;vent v 2 0;inlet a 0 7", Place { fitting: "v", x: 2, y: 0 }),
+    ("sensor s 0 0;vent v 0 0;inlet a 0 7", Place { fitting: "a", x: 0, y: 7 }),
+  ] {
+    expect refusal_place("{fittings};row 1 0") == place
   }
 }
 
@@ -90,7 +83,8 @@ test "a line is refused at its first listed point off the cloth, or else the fir
     ("0 0 2 0 3 0 9 0", 3, 0),
     ("0 0 9223372036854775807 9223372036854775807", Int.max_value(), Int.max_value()),
   ] {
-    expect layout_of("row 2 0 2 0 2;vent v 2 0;inlet a {points}") fails OffCloth { name: "a", x, y }
+    expect refusal_place("row 2 0 2 0 2;vent v 2 0;inlet a {points}")
+      == Place { fitting: "a", x, y }
   }
 }
 
@@ -122,7 +116,7 @@ test "inlets and vents may cover 4,096 cells, not counting sensors or a cell tha
   full = "{sheet(256, 1, 2)}{inlets}vent out 0 0 255 0 0 0;sensor s 0 0"
   expect refusal_of(full) is none
   expect refusal_of("{full};{each("inlet", "vent")} extra 0 0") == :too_big
-  expect refusal_of("{full};vent extra 0 0;sensor off 0 1") == :no_cloth
+  expect refusal_of("{full};vent extra 0 0;sensor off 0 1") == :no_cloth(none)
 }
 
 test "a line counts once toward the 64 of its kind" {
@@ -191,7 +185,7 @@ test "a cue has to name a later inlet that has no other, and a sensor" {
     ("cue b s;cue b nope", :bad_cue),
     ("cue b s;cue c s;cue b t", :duplicate),
     ("cue", :bad_line),
-    ("cue nope s;sensor off 9 0", :no_cloth),
+    ("cue nope s;sensor off 9 0", :no_cloth(none)),
     ("cue nope s;sensor b 0 0", :duplicate),
   ] {
     expect refusal_of("{cues};{uncued.join(";")}") == reason

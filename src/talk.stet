@@ -4,7 +4,7 @@ import shared_state
 import server/config
 import server/listener
 import ./clock
-import ./layout { OffCloth }
+import ./layout
 import ./mold { Mold }
 import ./protocol { Operation, Request }
 import ./refusal { Refusal }
@@ -31,8 +31,8 @@ pub fn handle_connection(edit connection: listener.Connection) {
     layout_lines = if protocol.has_layout(line) { read_layout(edit connection) } else { [] }
     reply = respond(protocol.parse(line), layout_lines) catch reason {
       // The client may be speaking another protocol, so its later lines mustn't run as commands.
-      if reason is :unknown { return connection.send("{refusal_reply(reason)}\n") }
-      refusal_reply(reason)
+      if reason is :unknown { return connection.send("{reason.reply()}\n") }
+      reason.reply()
     }
 
     connection.send("{reply}\n")
@@ -55,10 +55,7 @@ fn read_layout(edit connection: listener.Connection) -> List<Text> {
 fn respond(request: Request, layout_lines: [Text]) -> Text {
   match request {
     :create(name) => {
-      plan = layout.parse(layout_lines) catch OffCloth(place) {
-        return "{refusal_reply(:no_cloth)} name={place.name} x={place.x} y={place.y}"
-      }
-
+      plan = layout.parse(layout_lines)
       if not config.has_memory_for_growth() { fail Refusal.full }
       shared_state.change(Shared, (state, _) => state.create(name, Mold(plan)))
       "ok width={plan.grid.width} height={plan.grid.height()}"
@@ -99,13 +96,11 @@ fn read_report(name: Str, report: Report) -> Text {
   shared_state.read(Shared, state => reports.write(state.mold(name), report, state.pace_of(name)))
 }
 
-fn refusal_reply(reason: Refusal) -> Text { "err {reason.name} {reason.message}" }
-
 // The listener calls this whenever a connection ends, unless handle_connection returned normally.
 pub fn send_goodbye(socket: net.Conn, reason: listener.EndReason) {
   match reason {
-    :full => _ = Net.write(socket, "{refusal_reply(:full)}\n")
-    :too_long => _ = Net.write(socket, "{refusal_reply(:too_long)}\n")
+    :full => _ = Net.write(socket, "{Refusal.full.reply()}\n")
+    :too_long => _ = Net.write(socket, "{Refusal.too_long.reply()}\n")
     :draining | :idle | :stopped(_) | :closed | :aborted => {}
   }
 }

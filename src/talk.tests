@@ -219,7 +219,7 @@ fn expect_server_follows(commands: [(Blade, Command)]) {
     for (blade, command) in [(Blade.left, Command.create), (:right, :create)] + commands {
       var expected: Text = "ok"
       molds = after(molds, blade.name, command) catch reason {
-        expected = reason.name
+        expected = reason.word
         copy molds
       }
 
