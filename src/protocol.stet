@@ -28,34 +28,58 @@ pub type Operation =
 pub fn has_layout(line: Str) -> Bool { line.words().first() == "create" }
 
 pub fn parse(line: Str) -> Request {
-  match line.words().list() {
-    ["create", mold] => :create(parse_name(mold))
-    ["remove", mold] => :remove(parse_name(mold))
-    ["list"] => :list
-    ["test", mold] => :operate(parse_name(mold), :start_leak_test)
-    ["leak", mold, x, y, rate] => {
+  words = line.words().list()
+  command = words.first() else fail Refusal.unknown
+  arguments = words[1..]
+  match command {
+    "create" => :create(only_mold(arguments))
+    "remove" => :remove(only_mold(arguments))
+    "list" => if arguments.is_empty() { :list } else { fail Refusal.arguments }
+    "test" => :operate(only_mold(arguments), :start_leak_test)
+    "leak" => {
+      [mold, x, y, rate] = arguments else fail Refusal.arguments
       leak_rate = LeakRate.of(parse_number(rate)) else fail Refusal.bad_number
       :operate(parse_name(mold), :set_leak(parse_number(x), parse_number(y), leak_rate))
     }
-    ["patch", mold, x, y] =>
+    "patch" => {
+      [mold, x, y] = arguments else fail Refusal.arguments
       :operate(parse_name(mold), :set_leak(parse_number(x), parse_number(y), none))
-    ["open", mold, valve] => :operate(parse_name(mold), :set_valve(parse_name(valve), true))
-    ["close", mold, valve] => :operate(parse_name(mold), :set_valve(parse_name(valve), false))
-    ["auto", mold] => :operate(parse_name(mold), :set_mode(:auto))
-    ["manual", mold] => :operate(parse_name(mold), :set_mode(:manual))
-    ["step", mold, seconds] =>
-      :step(parse_name(mold), StepSeconds.of(parse_number(seconds)) else fail Refusal.bad_number)
-    ["pace", mold, pace] =>
-      :set_pace(parse_name(mold), Pace.of(parse_number(pace)) else fail Refusal.bad_number)
-    ["route", mold, valve] => :route(parse_name(mold), parse_name(valve))
-    [word, mold] if Report.from_name(word) is some(report) => :report(parse_name(mold), report)
-    [word, ..] if is_command(word) => fail Refusal.arguments
-    else => fail Refusal.unknown
+    }
+    "open" => {
+      (mold, valve) = mold_and_word(arguments)
+      :operate(mold, :set_valve(parse_name(valve), true))
+    }
+    "close" => {
+      (mold, valve) = mold_and_word(arguments)
+      :operate(mold, :set_valve(parse_name(valve), false))
+    }
+    "auto" => :operate(only_mold(arguments), :set_mode(:auto))
+    "manual" => :operate(only_mold(arguments), :set_mode(:manual))
+    "step" => {
+      (mold, seconds) = mold_and_word(arguments)
+      :step(mold, StepSeconds.of(parse_number(seconds)) else fail Refusal.bad_number)
+    }
+    "pace" => {
+      (mold, pace) = mold_and_word(arguments)
+      :set_pace(mold, Pace.of(parse_number(pace)) else fail Refusal.bad_number)
+    }
+    "route" => {
+      (mold, valve) = mold_and_word(arguments)
+      :route(mold, parse_name(valve))
+    }
+    else => {
+      report = Report.from_name(command) else fail Refusal.unknown
+      :report(only_mold(arguments), report)
+    }
   }
 }
 
-fn is_command(word: Str) -> Bool {
-  word is "create" | "remove" | "list" | "test" | "leak" | "patch" | "open" | "close" | "auto"
-      | "manual" | "step" | "pace" | "route"
-    or Report.from_name(word) is not none
+fn only_mold(arguments: [Str]) -> Name {
+  [mold] = arguments else fail Refusal.arguments
+  parse_name(mold)
+}
+
+fn mold_and_word(arguments: [Str]) -> (Name, Str) {
+  [mold, word] = arguments else fail Refusal.arguments
+  (parse_name(mold), word)
 }
