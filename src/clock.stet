@@ -31,7 +31,7 @@ pub fn keep_pace() {
 // Gives one batch to each mold that's owed time, so that a large one can't starve the rest. Returns
 // whether another round may have work to do.
 fn run_round() -> Bool {
-  names = shared_state.read(Shared, state => state.owed_time())
+  names = shared_state.read(Shared, state => state.names_with_time_owed())
   for name in names {
     tasks.isolated(
       () => shared_state.change(Shared, (state, _) => state.pace_batch(name))

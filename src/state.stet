@@ -122,7 +122,9 @@ pub fn State.begin_beat(edit self) {
   }
 }
 
-pub fn State.owed_time(self) -> List<Text> { @paced.keys_where((_, pacing) => pacing.owed > 0) }
+pub fn State.names_with_time_owed(self) -> List<Text> {
+  @paced.keys_where((_, pacing) => pacing.owed > 0)
+}
 
 // The mold may have been stopped or removed since it was listed as being owed time.
 pub fn State.pace_batch(edit self, name: Str) {

@@ -36,10 +36,10 @@ test "time that a mold was owed is dropped at the next beat, or when its clock i
   state.set_pace("blade", 10)
   for _ in 0..3 { state.begin_beat() }
   state.pace_batch("blade")
-  expect state.mold("blade").time == 10 and state.owed_time().is_empty()
+  expect state.mold("blade").time == 10 and state.names_with_time_owed().is_empty()
 
   state.begin_beat()
-  expect state.owed_time() == ["blade"]
+  expect state.names_with_time_owed() == ["blade"]
   state.set_pace("blade", 0)
   state.pace_batch("blade")
   expect state.mold("blade").time == 10
