@@ -1,13 +1,29 @@
 # Blade Resin Infusion
 
-A TCP server that simulates the vacuum infusion of a wind turbine blade. You give it a grid of cloth thicknesses with inlets, vents and sensors, test the bag for leaks, and then work the valves or let it run automatically. Open an inlet too late and the resin sets before it reaches the tip. Open one too soon and it traps a dry island.
+A wind turbine blade is made by sucking liquid resin through dry glass cloth that's sealed under a plastic bag. This TCP server simulates that infusion, so that an engineer can try a plan before risking a blade. You give it a grid of cloth thicknesses, test the bag for leaks, and then work the valves or let it run automatically. If an inlet opens too late, the resin sets before it reaches the tip. If one opens too soon, resin surrounds a patch of cloth that then stays dry.
 
-## Running it
+These words are used throughout:
+- A **mold** is one grid of cloth, with its fittings and its own clock. A cell of the grid is **wet** once it's full of resin, and **dry** until then.
+- An **inlet** lets resin in from the pot, and a **vent** lets the vacuum pump draw air out. Each has a valve and a hose, and may be one cell or a line of cells. An inlet that's a line is a **feed line**, and a vent that's one is a **vacuum line**.
+- A **trap** is the tank at the end of a vent's hose, which catches resin before it gets to the pump.
+- A **sensor** reads the pressure in one cell, and notes when resin arrives there.
+- The **front** is the wet cells that touch dry cloth.
+- A **region** is a connected patch of dry cloth. One that's cut off from every open vent is an **island**.
+
+## Running an infusion
+
+Build the server and start it:
 
     stet build
     tmp/main --listen 127.0.0.1:9000
 
-Then, in another bash shell, infuse the example blade for an hour:
+There's no sign-in, so listen only where you trust every caller. Molds are kept in memory and shared by all connections, and they last until they're removed or the server stops.
+
+Run each example below in another bash shell, from this folder. Each makes a mold of a new name, so to run one again, restart the server.
+
+### Automatically
+
+This creates the example blade, hands it to automatic control, and simulates an hour:
 
     exec 3<>/dev/tcp/127.0.0.1/9000
     cat examples/blade.txt >&3
@@ -28,7 +44,11 @@ ___###############____________
 ___##########_________________
 ```
 
-It's all wet half an hour later. To spoil one, open every inlet at once:
+In the map, `#` is wet cloth, `.` is dry cloth and `_` is outside the blade. This blade is all wet at 5,003 seconds.
+
+### By hand
+
+By hand, you start the leak test, give it its 420 seconds, and open the inlets. Opening all three at once spoils the blade, and leaves the islands that are marked `!`:
 
     exec 3<>/dev/tcp/127.0.0.1/9000
     sed 's/blade/rushed/' examples/blade.txt >&3
@@ -45,13 +65,9 @@ ___##!!#######!!!#____________
 ___##!!#####!_________________
 ```
 
-An inlet or a vent can also be a line. examples/lined.txt is the same cloth, with a feed line along its spar and a vacuum line along each edge:
+### With lines
 
-    inlet spar 0 3 24 3
-    vent lead 0 1 2 1 3 0 17 0 18 1 25 1 28 3 29 3
-    vent trail 0 5 2 5 3 6 12 6 13 5 20 5 21 4 27 4 28 3 29 3
-
-Resin then only has to cross the blade. Here it is three minutes after the leak test:
+examples/lined.txt is the same cloth, with a feed line along its spar and a vacuum line along each edge. Resin then only has to cross the blade. Here it is three minutes after the leak test:
 
     exec 3<>/dev/tcp/127.0.0.1/9000
     cat examples/lined.txt >&3
@@ -68,24 +84,34 @@ ___....###########____________
 ___....######_________________
 ```
 
-It's all wet at 770 seconds, where the three inlets take until 5,003.
+This one is all wet at 770 seconds.
 
-Resin runs ahead in thin cloth and lags in thick, so an inlet can open too soon even after resin has reached it. A cue holds it back until resin reaches a sensor in the slow spot:
+### With a cue
 
-    create panel
-    row  2  2  2 2 2 2 2 2
-    row  2  2  2 2 2 2 2 2
-    row 10 10 10 2 2 2 2 2
-    inlet root 0 0
-    inlet mid 2 0
-    vent tip 7 0
-    sensor thick 2 2
-    cue mid thick
-    end
+Resin runs ahead in thin cloth and lags in thick, so an inlet can open too soon even after resin has reached it. A **cue** holds the inlet back until resin reaches a sensor in the slow spot. This runs a small panel until its resin has set, first without a cue and then with one:
 
-Without the cue, automatic control opens `mid` at 516 seconds, and the panel sets with a dry island in its thick corner. With it, `mid` opens at 1,004, and the panel is all wet at 1,376.
+    exec 3<>/dev/tcp/127.0.0.1/9000
+    panel='row  2  2  2 2 2 2 2 2
+           row  2  2  2 2 2 2 2 2
+           row 10 10 10 2 2 2 2 2
+           inlet root 0 0
+           inlet mid 2 0
+           vent tip 7 0
+           sensor thick 2 2'
+    printf '%s\n' 'create plain' "$panel" end 'auto plain' 'step plain 15000' 'map plain' >&3
+    printf '%s\n' 'create cued' "$panel" 'cue mid thick' end 'auto cued' 'step cued 15000' 'map cued' >&3
+    head -n 14 <&3 | grep '#'
 
-There's no sign-in, so listen only where you trust every caller. Molds are shared by all connections, and last until they're removed or the server stops.
+```
+########
+########
+##!#####
+########
+########
+########
+```
+
+Without the cue, automatic control opens `mid` at 516 seconds, and an island is left in the thick corner. With it, `mid` opens at 1,004 seconds, and the panel is all wet at 1,376.
 
 ## The protocol
 
@@ -94,6 +120,8 @@ A request is a line of words, and every line needs its newline, even the last. T
 Time is in simulated seconds, resin in microliters, and pressure in absolute pascals: the atmosphere is 100,000 and a full vacuum is 10,000. A cell is half a meter square, and X and Y count from 0 at the top left.
 
 ### Making a mold
+
+The lines between `create` and `end` are the mold's layout:
 
     create MOLD
     row 4 4 6 0           a row of thicknesses, 1 to 99 mm, or 0 outside the blade
@@ -110,7 +138,7 @@ Any inlet but the first may have one cue, whether it's one cell or a line, and s
 
 A whole layout must arrive within a minute, or the server closes the connection and makes no mold. There's one reply, after `end` and its newline. If a fitting leaves the cloth, it's `err no_cloth`, ending with the `name` of the first that does, and the `x` and `y` of its first listed point that's off the cloth, or else of the first such cell on its path.
 
-A mold has at most 16,384 cells, 256 on a side, and 64 each of inlets, vents and sensors. The cells of each inlet and vent may add up to 4,096. The server holds 256 molds. A new mold's inlets are closed, its vents are open, its pump is running and its clock is stopped.
+A mold has at most 16,384 cells, 256 on a side, and 64 each of inlets, vents and sensors. The cells of each inlet and vent may add up to 4,096. The server holds 256 molds. A new mold's inlets are closed, its vents are open, its pump is running and its clock stands still until you step it or give it a pace, so that a run can be repeated exactly.
 
 ### Operating it
 
@@ -124,7 +152,19 @@ A mold has at most 16,384 cells, 256 on a side, and 64 each of inlets, vents and
 | `pace MOLD N` | Runs the clock by itself, at up to 3,600 simulated seconds each real second. 0 stops it. A lower pace holds from its reply on. |
 | `list`, `remove MOLD` | Lists the molds' names, or removes one. |
 
-Automatic control runs the leak test, and then holds the first inlet open when any of its cells is wet, or no cloth is wet at all. It holds each other inlet open only when all of its cells are wet, and its sensor too if it has a cue. So a cue can delay an inlet, but never opens one over dry cloth. It closes a vent when resin shows in its trap, and every valve when all of the cloth is wet. It acts only as time passes, so step the mold or give it a pace. In manual mode a cue does nothing.
+No inlet opens until the leak test has passed. Before the infusion, any change to the leaks voids a test, and a new `test` sets a pass aside and starts from the beginning. A pass doesn't promise that the vacuum is still there, and it stands if the bag is punctured after an inlet has opened.
+
+In manual mode, a valve moves only when a command names it. A cue then does nothing, and an operator may open any inlet too soon.
+
+### Automatic control
+
+Automatic control runs the leak test, and after a pass it starts the infusion. An operator can't work a valve while it's in charge. It sets the valves at the start of each simulated second, before any resin moves:
+- It holds the first inlet open just when any of that inlet's cells is wet, or no cloth is wet at all.
+- It holds a later inlet open just when all of that inlet's cells are wet, and its sensor too if it has a cue. So a cue can delay an inlet, but never opens one over dry cloth.
+- It holds a vent open just while that vent's trap is empty.
+- Once all of the cloth is wet, it closes every valve instead.
+
+It acts only as time passes, so `auto` by itself moves no valve. Once the resin has set, the valves stay as they are.
 
 `auto` gets `err would_stall` if some cloth is wet, some is dry, the resin hasn't set, and automatic control would hold no inlet open with the cloth as it is now. The operator keeps the valves, and may try again later.
 
@@ -144,7 +184,7 @@ Automatic control runs the leak test, and then holds the first inlet open when a
 
 ## The model
 
-Resin flows between neighboring cells by Darcy's law, more slowly in thick cloth and as it ages. Air moves only through dry cloth, so a region that's cut off keeps its air, and shrinks only until that air pushes back as hard as the resin. A very small one disappears. The constants are plausible, and aren't calibrated to a real resin or cloth. The largest mold runs about 2,000 simulated seconds in a real one.
+Resin flows between cells that share a side, by Darcy's law. It flows more slowly in thick cloth and as it ages. Air moves only through dry cloth, so an island keeps its air, and shrinks only until that air pushes back as hard as the resin. A very small one disappears. The constants are plausible, and aren't calibrated to a real resin or cloth. The largest mold runs about 2,000 simulated seconds in a real one.
 
 A dry sensor reads its region's air. A wet one reads the highest of its resin's pressure, the air in any dry cell that shares a side with it, and, in the second that it's wetted, the air that the resin displaced.
 
@@ -162,57 +202,36 @@ The model leaves out what happens inside a line:
 
 ## What's proved
 
-These hold for any mold, whatever is done to it. The proofs stop at the mold itself. Reading a request, finding its mold and writing the reply are only tested, and so is working out which cells a line covers, and which inlet and sensor a cue names.
+The brief's three rules are proved for any mold, whatever is done to it:
 
-A cell is wet once it's full of resin, and dry until then. A region is a connected patch of dry cloth.
+1. **No inlet opens before the vacuum leak test has passed,** and no resin is drawn until then.
+2. **Automatic control opens a later inlet only after resin has reached it.** It opens one, or leaves one open, only if every cell under it is wet, and its sensor too if it has a cue.
+3. **Resin drawn always equals the resin in the cloth, hoses and traps,** in whole microliters. None of them holds a negative amount, and no hose holds more than half a liter for each of its cells.
 
-**The leak test**
-- **No inlet is open, and no resin has been drawn, unless the leak test has passed.** A pass doesn't promise that the vacuum is still there, and it stands if the bag is punctured after an inlet has opened.
-- A test passes only at the end of its 420 seconds, and then exactly when every region is at 11,000 Pa or less, and leaks at most 100 Pa a minute. That the pump gets a tight bag that low is only tested.
-- Before the infusion, any change to the leaks voids a test, and a new `test` sets a pass aside and starts from the beginning.
-- So when the infusion begins, no piece of cloth leaks more than 100 Pa a minute, however the vents were worked.
+So is everything else in this section. The proofs are about the mold itself, and stop short of the server around it.
 
-**Automatic control**
+**The leak test.** A test passes only at the end of its 420 seconds, and then exactly when every region is at 11,000 Pa or less and leaks at most 100 Pa a minute. Before the infusion, a change to the leaks voids it, and a new test starts from the beginning. So when the infusion begins, no piece of cloth leaks more than 100 Pa a minute, however the vents were worked.
 
-It sets the valves at the start of each simulated second, before any resin moves, and these rules are about what it does then. So `auto` by itself leaves the valves as they were, and once the resin has set, they all stay as they are.
-- **It opens a later inlet, or leaves one open, only if every cell under it is wet.**
-- **It never opens a cued inlet, or leaves one open, while its sensor is dry.**
-- Once any cloth is wet, it opens the first inlet only if one of that inlet's cells is.
-- After a pass it starts the infusion.
-- **Once an infusion has begun, each second leaves an inlet open, until all of the cloth is wet or the resin sets.** That doesn't promise that resin from that inlet can reach the dry cloth, or will in time.
-- `auto` is refused exactly when some cloth is wet, some is dry, the resin hasn't set, and these rules would hold no inlet open. `manual` never is.
-- From a pass until all of the cloth is wet, it keeps the first inlet open if any of its cells is wet. It keeps a later one open if all of its cells are, and its cue's sensor too if it has one.
-- Until all of the cloth is wet, it keeps open just the vents whose traps are empty. Then it closes every valve.
-- An operator can't work a valve while it's in charge. In manual mode, a valve moves only when a command names it.
+**Automatic control.** From a pass until the resin sets, it sets the valves just as the four points under "Automatic control" say. Once an infusion has begun, each second leaves an inlet open, until all of the cloth is wet or the resin sets. That doesn't promise that resin from that inlet can reach the dry cloth, or will in time. `auto` is refused exactly when that section says, and `manual` never is. An operator can't work a valve under automatic control, and in manual mode a valve moves only when a command names it.
 
-**The resin**
-- **Resin drawn equals the resin in the cloth, hoses and traps.** None of them holds a negative amount, and no hose holds more than half a liter for each of its cells.
-- **A vacuum line's hose and trap are empty while any cell under it is dry.** That it drains them once they're all wet is only tested.
-- An inlet gives the cloth nothing until its hose is full.
-- Resin enters the cloth only at an open inlet's cells, leaves it only at an open vent's, and goes only between cells that share a side. A closed valve's hose and trap don't change, whatever the other valves are doing.
-- Wet cloth stays wet.
-- The resin is mixed only when an inlet first opens. It then ages with the clock until its gel time, and from then on none moves.
+**The resin.** It enters the cloth only at an open inlet's cells, once that inlet's hose is full. It goes only between cells that share a side, and leaves only at an open vent's cells. A closed valve's hose and trap don't change, and a vent's are empty while any cell under it is dry. Wet cloth stays wet. The resin is mixed only when an inlet first opens. It then ages with the clock until its gel time, and from then on none moves.
 
-**The air**
-- **A cut-off region keeps its air, and its leaks add to it at their full rate, whatever resin does elsewhere.** Each second until the resin sets, that air is spread evenly through the room that the resin leaves in the region's cells. So it loses only the share that stays in cells as they're wetted, and any that's over the atmosphere's pressure. Amounts of air are rounded to a pascal in a microliter.
-- A leak lets in air no faster than its rate, with the pump on or off.
+**The air.** A leak lets in air no faster than its rate, with the pump on or off. An island keeps its air, and its leaks add to it at their full rate, whatever resin does elsewhere. Each second until the resin sets, that air is spread evenly through the room that the resin leaves in the island's cells. So it loses only the share that stays in cells as they're wetted, and any that's over the atmosphere's pressure. Amounts of air are rounded to a pascal in a microliter.
 
-**What callers poll**
-- The islands are exactly the regions with no cell under an open vent.
-- The front is exactly the wet cells that touch dry cloth, and the counts of wet and dry cells are right.
-- **A sensor never reads lower than the air in a dry cell beside it.**
+**What callers poll.** The islands are exactly the regions with no cell under an open vent. The front is exactly the wet cells that touch dry cloth, and the counts of wet and dry cells are right. A sensor never reads lower than the air in a dry cell beside it.
 
-**Refusals.** A refused `test`, `leak`, `patch`, `open`, `close` or `auto` leaves the mold as it was. For the other commands, that's only tested.
+**Refusals.** A refused `test`, `leak`, `patch`, `open`, `close` or `auto` leaves the mold as it was.
 
 ## What's only tested
 
-- How fast resin moves and the pump draws air, and so the pressures and the times.
-- When automatic control starts a leak test, and when it closes a first inlet whose cells are all dry.
-- That a sensor reads the displaced air in the second that it's wetted, and that it falls again with the pressure.
-- That an open line serves each of its cells, and in order.
-- That no resin strays outside the blade.
-- The text of each reply, an island's bounds and a sensor's arrival time. The listings are compared with a plain model on random molds, with lines and without.
-- Parsing requests and layouts, and that each command does through the server what it does to a mold, in every phase.
-- Long steps, pacing, clients that act at once, a server that stalls, shutting down, the longest line, and the largest mold, even with a leak in every cell.
+- **The server.** It reads requests and layouts, works out which cells a line covers and which inlet and sensor a cue names, and finds the right mold. Each command does through the server what it does to a mold, in every phase. The commands that aren't listed under "Refusals" change nothing when they're refused, apart from a `step` that's cut short.
+- **The replies.** Their text is right, and so are an island's bounds and a sensor's arrival time. The listings are compared with a plain model on random molds, with lines and without.
+- **The speeds.** Resin moves and the pump draws air as fast as the model says, which sets the pressures and the times. The pump gets a tight bag low enough to pass its test.
+- **The flow.** An open line serves each of its cells in order, a vacuum line drains its cells once they're all wet, and no resin strays outside the blade.
+- **The sensors.** A sensor reads the displaced air in the second that it's wetted, and falls again with the pressure.
+- **Starting a leak test.** Automatic control starts one when the bag needs it, and waits after a failed one.
+- **Time and load.** The tests cover long steps, pacing, clients that act at once, a server that stalls and shutting down. They also run the longest line and the largest mold, even with a leak in every cell.
+
+## What's neither
 
 Indexes and arithmetic that the compiler couldn't prove safe are checked at run time, and the proofs say nothing of a change that fails such a check. It's meant to end that connection or stop that mold's clock, and leave the mold as it was before that change. No test makes one fail, and none runs the server out of memory or connections.
