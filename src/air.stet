@@ -299,8 +299,8 @@ pub fn Air.exchange(edit self, pumped_cells: [Size]) {
   }
 }
 
-// Call this after resin has moved. It squeezes the pockets, notes the pressure in each cell that
-// was wetted for the sensors, and divides any pocket that the resin has cut.
+// Call this after resin has moved. It squeezes the pockets, and divides any that the resin has cut.
+// In between it sets `displaced`, which the sensors read.
 pub fn Air.make_way(edit self, grid: Grid, resin: Resin) {
   proved require resin.pores.size == grid.size()
   claim identical(@leaks, old @leaks)

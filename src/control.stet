@@ -129,12 +129,13 @@ spec fn vents_follow_traps(was: Mold, vent_is_open: [Bool]) -> Bool {
   every vent, is_open in vent_is_open { is_open == (was.resin.traps.get(vent) == 0) }
 }
 
-// The first inlet is let off only while no cloth is wet.
+// An inlet may be open once it's due, and the first also while no cloth is wet.
 spec fn may_be_open(layout: Layout, resin: Resin, inlet: Int) -> Bool {
   is_due(layout, resin, inlet) or (inlet == 0 and not has_wet(resin))
 }
 
-// Whether resin has got as far as an inlet has to wait for.
+// The first inlet is due once resin has reached any of its cells. A later one is due once it has
+// reached all of them, and the inlet's sensor too if it has a cue.
 spec fn is_due(layout: Layout, resin: Resin, inlet: Int) -> Bool {
   Inlet { cells, cue, .. } = layout.inlets.get(inlet) else return false
   if inlet == 0 {
@@ -160,8 +161,4 @@ spec fn has_due_inlet(layout: Layout, resin: Resin) -> Bool {
 proof fn stays_due(layout: Layout, was: Resin, now: Resin) {
   require only_soaks(was, now)
   claim if has_due_inlet(layout, was) { has_due_inlet(layout, now) }
-
-  prove every inlet in 0..layout.inlets.size {
-    if is_due(layout, was, inlet) { is_due(layout, now, inlet) }
-  }
 }

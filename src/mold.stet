@@ -343,6 +343,8 @@ pub fn Mold.tick(edit self) {
 
   pumped_cells = if @leak_test.is_holding() { [] } else { @open_vent_cells() }
   @air.exchange(pumped_cells)
+
+  // Each cut-off region now has its leaks' air, and `move_resin` claims that it keeps what it has.
   prove every index, was in old @air.pockets {
     if not was.cells.any(cell => has_open_vent(self, cell)) {
       @air.pockets[index].cells == was.cells
